@@ -1,0 +1,25 @@
+# Notes
+
+## Open questions about the spec
+- **What does a boundary do?** The spec only names the mark. Here, the boundary nearest the error
+  ends the relevant part of the chain: it and everything above it are left out of the key, and
+  aren't blamed. That holds even if nothing remains below it, since blaming `main` for every error
+  inside a framework would lump them together. Such a chain gets the fallback key.
+- **Which way is "above"?** Here, a chain is listed from the outermost frame down to the one where
+  the error arose, so a frame's callers are above it.
+- **Which frame is the culprit?** Here, it's the remaining owned frame that's nearest the error. If
+  none is owned, it's the remaining frame that's nearest the error.
+- **When do two frames "agree"?** Here, when they have the same fields, apart from those that the
+  user names as noise, such as a line number.
+- **Which rule "last affected" a frame that a boundary cuts off?** Here, it's still the last rule
+  that marked that frame, if any did. The report names the boundary separately.
+
+## Rules that must always hold
+1. The same error lands in the same group, however deep its recursion went, and whatever ignored
+   frames and noise came with it.
+2. Errors whose remaining frames differ by more than repeats land in different groups.
+3. A frame that I ignored is never blamed, and nor is a boundary or anything above one.
+4. If any frame remains, one is blamed, and it's one of mine if any of mine remain.
+5. A later rule overrides an earlier one, and I'm told the last rule that marked each frame.
+6. If my rules discard everything, I'm told so, and unrelated chains still get different keys.
+7. A key that I stored still names the same group tomorrow, on any machine.
