@@ -3,6 +3,7 @@
 
 pub module
 
+import ./marks
 import ./rules
 
 pub type Frame = rules.Frame
@@ -10,3 +11,4 @@ pub type Condition = rules.Condition
 pub type Mark = rules.Mark
 pub type Target = rules.Target
 pub type Rule = rules.Rule
+pub type Marking = marks.Marking

@@ -1,4 +1,4 @@
-// Rules, and the marks that they leave on a chain.
+// Frames, and the rules that match them.
 //
 // A chain is listed from its outermost frame down to the one where the error arose, so a frame's
 // callers are above it.

@@ -1,8 +1,4 @@
-fn calls(functions: Str) -> List<Frame> {
-  functions.words().map(function => Map<Text, Text>.of_pairs([("function", function)]))
-}
-
-fn named(function: Str) -> List<Condition> { [:equals("function", function)] }
+import ./helpers { calls, named }
 
 fn match_positions(rule: Rule, functions: Str) -> List<Int> {
   chain = calls(functions)
