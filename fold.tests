@@ -1,0 +1,68 @@
+fn shortest(word: [u8]) -> List<u8> { fold(word).map(position => word[position]) }
+
+fn folded(word: Str) -> Text { shortest(word).utf8_lossy() }
+
+test folded {
+  ""               => ""
+  "abc"            => "abc"
+  "aaaa"           => "a"
+  "mababababz"     => "mabz"
+  "mabababaz"      => "mabaz"
+  "mabbbcabcabbcz" => "mabcz"
+  "aabbaabbccaabb" => "abcab"
+  "aba"            => "aba"
+  "abcba"          => "abcba"
+  "abacaba"        => "abacaba"
+  // Deleting adjacent copies would give two results for the first, and leave the second alone.
+  "ababcbabc"      => "abc"
+  "abcbabc"        => "abc"
+}
+
+expect fold("mababz".bytes) == [0, 1, 2, 5]
+
+// With few letters, stretches often share them.
+type Letter = u8 where it < 5
+
+test "repeating a stretch changes nothing" (
+  before: List<Letter>,
+  stretch: List<Letter>,
+  after: List<Letter>,
+) {
+  var word = List<u8>()
+  word.extend(before + stretch)
+  once = shortest(word + after)
+  for _ in 0..4 {
+    word.extend(stretch)
+    expect shortest(word + after) == once
+  }
+}
+
+test "what's kept is in order, and has the first copy of each item" (word: List<Letter>) {
+  kept = fold(word)
+  for at in 1..kept.size { expect kept[at - 1] < kept[at] }
+  for letter in word { expect word.find(letter) is some(first) and kept.has(first) }
+}
+
+// Adds each letter to each folded word, until no new ones turn up.
+fn count_folded_words(letters: Str) -> Int {
+  var found = Set<List<u8>>(), waiting: List<List<u8>> = [[]]
+  while waiting.pop() is some(word) {
+    for letter in letters.bytes {
+      longer = shortest(word + [letter])
+      if not found.has(longer) {
+        found.add(longer)
+        waiting.push(longer)
+      }
+    }
+  }
+
+  found.size
+}
+
+// These are the published sizes of the free bands (OEIS A030449). A fold that missed a repeat would
+// find more words, and one that merged unrelated words would find fewer.
+test count_folded_words {
+  "a"   => 1
+  "ab"  => 6
+  "abc" => 159
+}
