@@ -1,3 +1,5 @@
+import ./proved { plain_fold }
+
 fn shortest(word: [u8]) -> List<u8> { fold(word).map(position => word[position]) }
 
 fn folded(word: Str) -> Text { shortest(word).utf8_lossy() }
@@ -37,6 +39,17 @@ test "repeating a stretch changes nothing" (
   }
 }
 
+test "it agrees with the plain definition" (word: List<Letter>) {
+  claim shortest(word) == plain_fold(word)
+}
+
+test "it agrees with the plain definition on every word of seven letters from four" {
+  for code in 0..4.pow(7) {
+    word = List.filled_by(7, at => u8((code >> (2 * at)) & 3))
+    claim shortest(word) == plain_fold(word)
+  }
+}
+
 test "what's kept is in order, and has the first copy of each item" (word: List<Letter>) {
   kept = fold(word)
   for at in 1..kept.size { expect kept[at - 1] < kept[at] }
@@ -44,10 +57,10 @@ test "what's kept is in order, and has the first copy of each item" (word: List<
 }
 
 // Adds each letter to each folded word, until no new ones turn up.
-fn count_folded_words(letters: Str) -> Int {
+fn count_folded_words(letters: u8) -> Int {
   var found = Set<List<u8>>(), waiting: List<List<u8>> = [[]]
   while waiting.pop() is some(word) {
-    for letter in letters.bytes {
+    for letter in 0..letters {
       longer = shortest(word + [letter])
       if not found.has(longer) {
         found.add(longer)
@@ -62,7 +75,8 @@ fn count_folded_words(letters: Str) -> Int {
 // These are the published sizes of the free bands (OEIS A030449). A fold that missed a repeat would
 // find more words, and one that merged unrelated words would find fewer.
 test count_folded_words {
-  "a"   => 1
-  "ab"  => 6
-  "abc" => 159
+  1 => 1
+  2 => 6
+  3 => 159
+  4 => 332_380
 }
