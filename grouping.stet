@@ -1,0 +1,45 @@
+// Turns frames into a grouping key. Users store keys, so a change to what's hashed here would split
+// every group that they have.
+
+import codec
+import sha256 { Sha256 }
+
+import ./fold { fold }
+import ./rules { Frame }
+
+// A hash in hex, and the positions of the frames that went into it, in order.
+pub data Digest { hex: Text, frames: List<Size> }
+
+// Hashes the frames at these positions, with their repeats folded.
+pub fn digest(chain: [Frame], positions: [Size], noise_fields: [Text]) -> Digest {
+  claim every at in result.frames { positions.has(at) }
+
+  // Folding from the bottom up keeps the copies that are nearest the error.
+  upward = positions.reversed()
+  identities = upward.map(at => identity(chain[at], noise_fields))
+
+  var hash = Sha256.new(), frames = List<Size>()
+  for kept in reverse fold(identities) {
+    hash.add(identities[kept])
+    frames.push(upward[kept])
+  }
+
+  Digest { hex: codec.hex(hash.digest()), frames }
+}
+
+// Writes a frame's fields in order of name. Each name and value follows its size, so no text in a
+// field can pass for the end of a field or a frame.
+fn identity(frame: Frame, noise_fields: [Text]) -> Text {
+  // Without its noise, a frame that has nothing else would look like every other such frame.
+  is_all_noise = frame.all((name, _) => noise_fields.has(name))
+
+  var fields = List<(Str, Str)>()
+  for name, value in frame {
+    if is_all_noise or not noise_fields.has(name) { fields.push((name, value)) }
+  }
+
+  fields.sort()
+  var text = ""
+  for (name, value) in fields { text.add("{name.size}:{name}{value.size}:{value}") }
+  text + ";"
+}
