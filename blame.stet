@@ -6,7 +6,8 @@
 
 pub module
 
-import ./culprit { is_right_culprit, lowest_boundary, pick_culprit }
+import ./culprit { is_right_culprit, lowest_boundary, pick_culprit, remaining_frames, remains }
+import ./grouping { digest }
 import ./marks { apply_rules, are_last_marks }
 import ./rules
 
@@ -19,6 +20,12 @@ pub type Marking = marks.Marking
 
 // What `analyze` found. Its positions refer to the chain and the rules that it was given.
 pub data Report {
+  // 64 hex digits, which follow "fallback-" in a fallback key.
+  key: Text,
+  // Whether no frame remains, so that the key is made from the whole chain and there's no culprit.
+  is_fallback: Bool,
+  // The frames that the key is made from, in order. It has the lowest copy of a repeated stretch.
+  key_frames: List<Size>,
   // The lowest owned frame that remains, or else the lowest frame that remains.
   culprit: Size?,
   // The lowest boundary. The frames that remain are those below it that aren't ignored.
@@ -27,8 +34,9 @@ pub data Report {
   marks: List<Marking?>,
 }
 
-// Applies the rules in order, so that a later one overrides an earlier one.
-pub fn analyze(chain: [Frame], rules: [Rule]) -> Report {
+// Applies the rules in order, so that a later one overrides an earlier one. Rules can test the
+// `noise_fields`, such as a line number, but the key leaves them out of any frame that has others.
+pub fn analyze(chain: [Frame], rules: [Rule], noise_fields: [Text] = []) -> Report {
   claim are_last_marks(result.marks, chain, rules)
   claim is_right_culprit(result.culprit, result.marks)
 
@@ -39,6 +47,22 @@ pub fn analyze(chain: [Frame], rules: [Rule]) -> Report {
       and every at in blamed..chain.size { result.marks[at]?.mark != :boundary }
   }
 
+  // The fallback is used only when it has to be, and no other key has a discarded frame in it.
+  claim result.is_fallback == every at in 0..chain.size { not remains(result.marks, at) }
+  claim result.is_fallback == result.key.starts_with("fallback-")
+  claim result.is_fallback or every at in result.key_frames { remains(result.marks, at) }
+
   marks = apply_rules(chain, rules)
-  Report { culprit: pick_culprit(marks), boundary: lowest_boundary(marks), marks }
+  remaining = remaining_frames(marks)
+  is_fallback = remaining.is_empty()
+  keyed = if is_fallback { List<Size>.filled_by(chain.size, at => Size(at)) } else { remaining }
+  hashed = digest(chain, keyed, noise_fields)
+  Report {
+    key: if is_fallback { "fallback-{hashed.hex}" } else { hashed.hex },
+    is_fallback,
+    key_frames: hashed.frames,
+    culprit: pick_culprit(marks),
+    boundary: lowest_boundary(marks),
+    marks,
+  }
 }

@@ -38,3 +38,64 @@ test "a frame above a boundary still shows the rule that marked it" {
   expect report_on("my | lib").marks
     == [Marking { mark: :owned, rule: 0 }, Marking { mark: :boundary, rule: 2 }, none]
 }
+
+fn key_of(functions: Str) -> Text { report_on(functions).key }
+
+// This is what `printf '8:function1:a;8:function1:b;' | sha256sum` prints.
+const hash_of_a_b = "52a9d34efbbadfa51ab4bb1edcac6989693bc29cb8acfa5355828eaebc27eda4"
+
+test "a key depends only on the frames that remain" {
+  expect key_of(each("a b", "noise a noise b noise", "my | x | a b", "a a b a noise b"))
+    == hash_of_a_b
+}
+
+test "whether a frame is owned doesn't change the key" {
+  expect analyze(calls("a b"), [rule_for("a", :owned)]).key == hash_of_a_b
+}
+
+test "a report lists the frames in its key" {
+  report = report_on("main | my walk visit noise walk visit leaf")
+  expect report.key_frames == [2, 6, 7, 8] and not report.is_fallback
+}
+
+test "rules see the noise fields that the key leaves out" {
+  var chain = calls("a b c")
+  for at in 0..3 { chain[at]["line"] = "{at}" }
+  report = analyze(chain, [Rule { frame: [:equals("line", "2")], mark: :ignored }], ["line"])
+  expect report.key == hash_of_a_b and report.culprit == 1
+}
+
+test "a chain whose frames are all discarded gets a flagged key of its own" {
+  chains = ["", "noise1", "noise2", "noise1 noise2", "a | noise1", "b | noise1", "a |"]
+  reports = chains.map(chain => report_on(chain))
+  expect reports.all(report => report.is_fallback and report.culprit is none)
+  expect Set.of(reports.map(report => report.key)).size == chains.size
+}
+
+test "a fallback key folds repeats too, and is never an ordinary key" {
+  report = analyze(calls("a b a b"), [rule_for("*", :ignored)])
+  expect report.key == "fallback-{hash_of_a_b}" and report.key_frames == [2, 3]
+}
+
+type Name = my1 | my2 | lib1 | lib2 | noise1 | noise2
+
+fn chain_of(names: [Name]) -> List<Frame> { calls(names.map(name => name.name).join(" ")) }
+
+test "deeper recursion changes neither the key nor the function that's blamed" (
+  before: List<Name>,
+  stretch: List<Name>,
+  after: List<Name>,
+) {
+  shallow = chain_of(before + stretch + after)
+  deep = chain_of(before + stretch + stretch + stretch + after)
+  once = analyze(shallow, rules_by_name())
+  thrice = analyze(deep, rules_by_name())
+  expect once.key == thrice.key
+  expect once.culprit.map(at => shallow[at]) == thrice.culprit.map(at => deep[at])
+}
+
+test "the key's frames are enough to make the same key" (names: List<Name>) {
+  chain = chain_of(names)
+  report = analyze(chain, rules_by_name())
+  expect analyze(report.key_frames.map(at => chain[at]), rules_by_name()).key == report.key
+}
