@@ -1,0 +1,41 @@
+// Runs long chains through the built package.
+import blame { Frame, Report, Rule }
+
+const million = 1_000_000
+
+data Failed { check: Text }
+
+fn frame(function: Str) -> Frame { Map.of_pairs([("function", function)]) }
+
+// A chain whose frames are named for these numbers, between a `main` and a `raise`.
+fn analyze(numbers: [Int]) -> Report {
+  chain = [frame("main")] + numbers.map(number => frame("f{number}")) + [frame("raise")]
+  rules = [
+    // These match at nearly every frame, so marking once for each match would take hours.
+    Rule { frame: [:like("function", "f*")], target: :all_below, mark: :ignored },
+    Rule { frame: [:like("function", "f*")], target: :all_above, mark: :owned },
+    Rule { frame_below: [:equals("function", "raise")], mark: :owned },
+  ]
+
+  blame.analyze(chain, rules)
+}
+
+fn check(name: Str, has_passed: Bool) {
+  if not has_passed { fail Failed { check: name } }
+}
+
+fn main() {
+  for period in [1, 100] {
+    shallow = analyze(List.filled_by(period, at => at))
+    deep = analyze(List.filled_by(million, at => at % period))
+    check("a cycle of {period} folds", deep.key == shallow.key and not deep.is_fallback)
+    check("the bottom of a cycle of {period} is blamed", deep.culprit == million)
+  }
+
+  different = analyze(List.filled_by(million, at => at))
+  check("different frames are all kept", different.key_frames.size == million + 1)
+
+  // Folding is slowest when many different frames come back.
+  twice = analyze(List.filled_by(20_000, at => at % 10_000))
+  check("a long stretch folds", twice.key == analyze(List.filled_by(10_000, at => at)).key)
+}
