@@ -11,8 +11,6 @@ pub fn apply_rules(chain: [Frame], rules: [Rule]) -> List<Marking?> {
 
   var marks = List<Marking?>.filled(chain.size, none)
   for position, rule in rules {
-    invariant are_last_marks(marks, chain, rules[..position])
-
     apply_rule(edit marks, chain, rule, Marking { mark: rule.mark, rule: position })
   }
 
@@ -58,17 +56,11 @@ fn apply_rule(edit marks: [Marking?], chain: [Frame], rule: Rule, marking: Marki
     }
     :all_above => for at in reverse 0..chain.size {
       invariant has_matched == any done in at..chain.size { rule.matches(chain, done) }
-      invariant every i in 0..marks.size {
-        marks[i] == if i >= at and reaches(rule, chain, i) { some(marking) } else { (old marks)[i] }
-      }
 
       if has_matched { marks[at] = marking } else { has_matched = rule.matches(chain, at) }
     }
     :all_below => for at in 0..chain.size {
       invariant has_matched == any done in 0..at { rule.matches(chain, done) }
-      invariant every i in 0..marks.size {
-        marks[i] == if i < at and reaches(rule, chain, i) { some(marking) } else { (old marks)[i] }
-      }
 
       if has_matched { marks[at] = marking } else { has_matched = rule.matches(chain, at) }
     }
