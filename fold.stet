@@ -10,7 +10,8 @@
 // stretch that has all of its different items its *head*, and the shortest such end its *tail*.
 // The stretch is equivalent to its head followed by its tail, whatever lies between them.
 
-// Returns the positions of the items that are kept, in order. The first copy of each item is one.
+// Returns the positions of the items that are kept, in order. That includes the first copy of each
+// item. An item that has appeared before costs a scan of the stretch that it closes.
 pub fn fold<Item: Key + Copy>(items: [Item]) -> List<Size> {
   var numbers = Map<Item, Size>(), folded = Folded {}
   for position, item in items {

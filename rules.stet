@@ -1,7 +1,4 @@
 // Frames, and the rules that match them.
-//
-// A chain is listed from its outermost frame down to the one where the error arose, so a frame's
-// callers are above it.
 
 import glob
 
@@ -17,6 +14,8 @@ pub type Condition =
   | unlike(Text, Text)
   | missing(Text)
 
+// An owned frame is preferred for blame. An ignored one is left out of the key and never blamed,
+// and so is a boundary, along with everything above it.
 pub type Mark = owned | ignored | boundary
 
 // What a rule marks when it matches a frame. `all_above` and `all_below` leave that frame out.
@@ -52,6 +51,7 @@ fn has_frame(chain: [Frame], at: Int, conditions: [Condition]) -> Bool {
   chain.get(at) is some(frame) and conditions.all(condition => condition.holds(frame))
 }
 
+// Whether the rule matches the frame at this position. The frame above it comes just before it.
 pub fn Rule.matches(self, chain: [Frame], at: Size) -> Bool {
   if not has_frame(chain, at, @frame) { return false }
   if @frame_above is some(above) and not has_frame(chain, at - 1, above) { return false }
