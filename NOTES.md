@@ -23,3 +23,16 @@
 5. A later rule overrides an earlier one, and I'm told the last rule that marked each frame.
 6. If my rules discard everything, I'm told so, and unrelated chains still get different keys.
 7. A key that I stored still names the same group tomorrow, on any machine.
+
+## Other rules that a user would notice
+- A frame that has nothing but noise fields, such as a bare address, keeps them in the key, since it
+  would otherwise agree with every other such frame. Ignore it by a rule to leave it out.
+- Conditions see the chain as it was given, so an ignored frame is still a neighbor. A rule that
+  tests neighbors can therefore leave different frames at different depths of recursion.
+- Whether a frame is owned affects blame, and never the key.
+- A stretch that ends partway through isn't a repeat, so stack overflows that stop at different
+  points of one cycle get different keys.
+- A few chains with no adjacent repeat still fold. `a b c b a b c` is grouped with `a b c`, because
+  repeating stretches can turn either one into `a b a b c b a b c`.
+- If copies of a frame are marked differently, the culprit may be a copy that isn't in `key_frames`.
+- An empty chain gets a fallback key, which is the same for all empty chains.
