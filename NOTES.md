@@ -15,9 +15,14 @@
   that marked that frame, if any did. The report names the boundary separately.
 
 ## Rules that must always hold
-1. The same error lands in the same group, however deep its recursion went, and whatever ignored
-   frames and noise came with it.
-2. Errors whose remaining frames differ by more than repeats land in different groups.
+1. Errors land in the same group if their remaining frames agree apart from noise and repeats,
+   whatever the rules are. Where no frame remains, their whole chains are compared in that way.
+   - A rule is *local* if it tests no neighbor and marks only the frame that it matches. If all my
+     rules are local, the depth of a recursion never changes the key, and an ignored frame only
+     changes a fallback key. Nor do the values of noise fields matter, unless a rule tests them.
+   - Other rules can leave different frames at different depths. Even so, five identical copies of
+     a stretch get the same key as any greater number.
+2. Errors whose remaining frames differ by more than noise and repeats land in different groups.
 3. A frame that I ignored is never blamed, and nor is a boundary or anything above one.
 4. If any frame remains, one is blamed, and it's one of mine if any of mine remain.
 5. A later rule overrides an earlier one, and I'm told the last rule that marked each frame.
@@ -28,7 +33,9 @@
 - A frame that has nothing but noise fields, such as a bare address, keeps them in the key, since it
   would otherwise agree with every other such frame. Ignore it by a rule to leave it out.
 - Conditions see the chain as it was given, so an ignored frame is still a neighbor. A rule that
-  tests neighbors can therefore leave different frames at different depths of recursion.
+  ignores `w` just below `main` leaves `main x` of `main w x`, but `main w x` of `main w w x`.
+- A fallback key includes the ignored frames and the boundaries, since there's nothing else to tell
+  such chains apart. One more ignored frame can therefore change it.
 - Whether a frame is owned affects blame, and never the key.
 - A stretch that ends partway through isn't a repeat, so stack overflows that stop at different
   points of one cycle get different keys.
