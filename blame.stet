@@ -6,7 +6,9 @@
 
 pub module
 
-import ./culprit { is_right_culprit, lowest_boundary, pick_culprit, remaining_frames, remains }
+import ./culprit {
+  is_lowest_boundary, is_right_culprit, lowest_boundary, pick_culprit, remaining_frames, remains,
+}
 import ./grouping { digest }
 import ./marks { apply_rules, are_last_marks }
 import ./rules
@@ -38,6 +40,7 @@ pub data Report {
 // `noise_fields`, such as a line number, but the key leaves them out of any frame that has others.
 pub fn analyze(chain: [Frame], rules: [Rule], noise_fields: [Text] = []) -> Report {
   claim are_last_marks(result.marks, chain, rules)
+  claim is_lowest_boundary(result.boundary, result.marks)
   claim is_right_culprit(result.culprit, result.marks)
 
   // An ignored frame is never blamed, and blame never reaches or crosses a boundary.

@@ -9,7 +9,17 @@ pub spec fn remains(marks: [Marking?], at: Int) -> Bool {
     and every below in at..marks.size { marks[below]?.mark != :boundary }
 }
 
+// Whether this is the lowest frame that's marked as a boundary, or none if no frame is.
+pub spec fn is_lowest_boundary(boundary: Size?, marks: [Marking?]) -> Bool {
+  lowest = boundary else return every marking in marks { marking?.mark != :boundary }
+  lowest < marks.size
+    and marks[lowest]?.mark == :boundary
+    and every below in lowest + 1..marks.size { marks[below]?.mark != :boundary }
+}
+
 pub fn lowest_boundary(marks: [Marking?]) -> Size? {
+  claim is_lowest_boundary(result, marks)
+
   marks.find_last_where(marking => marking?.mark == :boundary)
 }
 

@@ -51,8 +51,27 @@ fn has_frame(chain: [Frame], at: Int, conditions: [Condition]) -> Bool {
   chain.get(at) is some(frame) and conditions.all(condition => condition.holds(frame))
 }
 
+// Whether a frame meets all of these conditions. What a pattern matches is up to `glob`.
+pub spec fn meets(frame: Frame, conditions: [Condition]) -> Bool {
+  every condition in conditions {
+    match condition {
+      :equals(field, wanted) => frame.has(field) and frame[field] == wanted
+      :like(field, pattern) => frame.has(field) and glob.matches_wildcard(pattern, frame[field])
+      :unlike(field, pattern) =>
+        not frame.has(field) or not glob.matches_wildcard(pattern, frame[field])
+      :missing(field) => not frame.has(field)
+    }
+  }
+}
+
 // Whether the rule matches the frame at this position. The frame above it comes just before it.
 pub fn Rule.matches(self, chain: [Frame], at: Size) -> Bool {
+  claim result
+    == (at < chain.size
+      and meets(chain[at], @frame)
+      and (if @frame_above is some(above) { at > 0 and meets(chain[at - 1], above) })
+      and (if @frame_below is some(below) { at + 1 < chain.size and meets(chain[at + 1], below) }))
+
   if not has_frame(chain, at, @frame) { return false }
   if @frame_above is some(above) and not has_frame(chain, at - 1, above) { return false }
   if @frame_below is some(below) and not has_frame(chain, at + 1, below) { return false }
