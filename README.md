@@ -79,7 +79,7 @@ Proved, for every call that returns:
   lists no discarded frame.
 
 Only tested:
-- Repeats don't change the key. That's proved of a slow, plain definition of folding (proved.stet).
+- Repeats don't change the key. That's proved of a slow, plain definition of folding (repeats.stet).
   The real one is compared with it on generated chains and on all short ones, and finds exactly the
   published number of distinct folded chains of up to four different frames (332,380).
 - The key depends on just the remaining frames' fields, tells different chains apart (fallback keys

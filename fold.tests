@@ -1,4 +1,4 @@
-import ./proved { plain_fold }
+import ./repeats { plain_fold }
 
 fn shortest(word: [u8]) -> List<u8> { fold(word).map(position => word[position]) }
 
