@@ -1,7 +1,7 @@
 // Says what it means for two words to differ only by repeats, and gives a slow, plain definition of
 // folding. A *word* is any list, such as a chain's frames, and its items are its *letters*.
 
-part proofs/repeats
+part proofs/repeats, proofs/shortest
 
 // Whether repeating and unrepeating stretches can turn one word into the other.
 pub spec fn differ_only_by_repeats<Letter: Exact>(a: [Letter], b: [Letter]) -> Bool {
@@ -85,4 +85,16 @@ pub proof fn folds_alike_exactly_by_repeats<Letter: Exact>(a: [Letter], b: [Lett
     folding_only_changes_repeats(b)
     by_way_of(a, plain_fold(a), b)
   }
+}
+
+// Whether folding leaves a word as it is.
+pub spec fn is_folded<Letter: Exact>(word: [Letter]) -> Bool { plain_fold(word) == word }
+
+// Of the words that differ from this one only by repeats, its folding is the one shortest.
+pub proof fn folding_is_shortest<Letter: Exact>(word: [Letter], other: [Letter]) {
+  require differ_only_by_repeats(word, other)
+  claim plain_fold(word).size < other.size or plain_fold(word) == other
+
+  repeats_change_nothing(word, other)
+  folding_shortens(other)
 }
