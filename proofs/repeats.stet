@@ -77,7 +77,7 @@ proof fn tail_ignores_a_repeat<Letter: Exact>(
   }
 }
 
-proof fn head_ignores_known_letters<Letter: Exact>(word: [Letter], more: [Letter]) {
+pub proof fn head_ignores_known_letters<Letter: Exact>(word: [Letter], more: [Letter]) {
   require every letter in more { word.has(letter) }
   claim folded_head(word + more) == folded_head(word)
 
@@ -216,6 +216,42 @@ proof fn steps_in_context<Letter: Exact>(
     one_step_more(moved, before + a + after, before + next + after, before + b + after)
   } else {
     no_repeat(before + a + after)
+  }
+}
+
+// Replacing each letter by another keeps a repeat a repeat.
+pub proof fn translated<Letter: Exact, Other: Exact>(
+  a: [Letter],
+  b: [Letter],
+  translate: fn(Letter) -> Other,
+) {
+  require differ_only_by_repeats(a, b)
+  claim differ_only_by_repeats(a.map(translate), b.map(translate))
+
+  unfold differ_only_by_repeats(a, b)
+  prove every route: Route {
+    if leads(route.steps, a, b) { differ_only_by_repeats(a.map(translate), b.map(translate)) }
+  } by {
+    steps_translated(route.steps, a, b, translate)
+  }
+}
+
+proof fn steps_translated<Letter: Exact, Other: Exact>(
+  steps: [Step],
+  a: [Letter],
+  b: [Letter],
+  translate: fn(Letter) -> Other,
+) {
+  require leads(steps, a, b)
+  claim differ_only_by_repeats(a.map(translate), b.map(translate))
+  decreases steps.size
+
+  if steps.first() is some(step) {
+    next = taken(step, a)
+    steps_translated(steps[1..], next, b, translate)
+    one_step_more(step, a.map(translate), next.map(translate), b.map(translate))
+  } else {
+    no_repeat(a.map(translate))
   }
 }
 

@@ -16,7 +16,7 @@ pub spec fn is_tail_start<Letter: Exact>(word: [Letter], start: Int) -> Bool {
     and every letter in word { word[start..].has(letter) }
 }
 
-spec fn head_end<Letter: Exact>(word: [Letter]) -> Int {
+pub spec fn head_end<Letter: Exact>(word: [Letter]) -> Int {
   require word.size > 0
   claim is_head_end(word, result)
 
@@ -24,14 +24,14 @@ spec fn head_end<Letter: Exact>(word: [Letter]) -> Int {
   if rest.has(word[word.size - 1]) { head_end(rest) } else { word.size }
 }
 
-spec fn tail_start<Letter: Exact>(word: [Letter]) -> Int {
+pub spec fn tail_start<Letter: Exact>(word: [Letter]) -> Int {
   require word.size > 0
   claim is_tail_start(word, result)
 
   if word[1..].has(word[0]) { 1 + tail_start(word[1..]) } else { 0 }
 }
 
-proof fn folded_head_is<Letter: Exact>(word: [Letter], end: Int) {
+pub proof fn folded_head_is<Letter: Exact>(word: [Letter], end: Int) {
   require is_head_end(word, end)
   claim folded_head(word) == plain_fold(word[..end - 1]) + [word[end - 1]]
 
@@ -39,7 +39,7 @@ proof fn folded_head_is<Letter: Exact>(word: [Letter], end: Int) {
   prove word[..end] + word[end..] == word
 }
 
-proof fn folded_tail_is<Letter: Exact>(word: [Letter], start: Int) {
+pub proof fn folded_tail_is<Letter: Exact>(word: [Letter], start: Int) {
   require is_tail_start(word, start)
   claim folded_tail(word) == [word[start]] + plain_fold(word[start + 1..])
 

@@ -1,0 +1,145 @@
+// The lemmas behind `fold`'s claims.
+
+part of fold
+
+// The positions that fold the items' numbers also fold the items.
+proof fn numbering_changes_nothing<Item: Exact>(items: [Item], numbers: [Size], kept: [Size]) {
+  require numbers.size == items.size
+  require every i in 0..items.size {
+    every j in 0..items.size { (items[i] == items[j]) == (numbers[i] == numbers[j]) }
+  }
+
+  require every at in kept { at < items.size }
+  require kept.map(at => numbers[at]) == plain_fold(numbers)
+  claim kept.map(at => items[at]) == plain_fold(items)
+
+  if items.is_empty() { return }
+  first = items[0]
+  kept_items = kept.map(at => items[at])
+  folding_only_changes_repeats(numbers)
+  translated(numbers, plain_fold(numbers), number => counterpart(number, numbers, items) else first)
+  prove numbers.map(number => counterpart(number, numbers, items) else first) == items
+  prove plain_fold(numbers).map(number => counterpart(number, numbers, items) else first)
+    == kept_items
+  folding_is_shortest(items, kept_items)
+
+  // A shorter folding of the items would give a shorter one of the numbers.
+  folding_only_changes_repeats(items)
+  translated(items, plain_fold(items), item => counterpart(item, items, numbers) else 0)
+  prove items.map(item => counterpart(item, items, numbers) else 0) == numbers
+  folding_is_shortest(
+    numbers,
+    plain_fold(items).map(item => counterpart(item, items, numbers) else 0),
+  )
+}
+
+// What the other word has where this one first has the letter.
+spec fn counterpart<Letter: Exact, Other: Exact>(
+  letter: Letter,
+  word: [Letter],
+  other: [Other],
+) -> Other? {
+  other.get(try word.find(letter))
+}
+
+// When a letter is added to a folded word, only the stretch that it closes can shrink.
+proof fn only_the_stretch_shrinks(word: [Size], found: Stretch) {
+  require is_last_stretch(found, word), is_folded(word[..word.size - 1])
+
+  spec head = word[found.start..found.head_end]
+  spec tail = word[found.tail_start..]
+  claim plain_fold(word) == word[..found.start] + joined(head, tail)
+
+  before = word[..found.start]
+  stretch = word[found.start..]
+  earlier = word[..word.size - 1]
+  stretch_is_folded(earlier, found.start, found.head_end)
+  stretch_is_folded(earlier, found.tail_start, earlier.size)
+  new_letter_stays(earlier[found.tail_start..], word[earlier.size])
+  prove tail == earlier[found.tail_start..] + [word[earlier.size]]
+  ends_stay(stretch, head.size, found.tail_start - found.start)
+  folded = plain_fold(stretch)
+  prove folded == joined(head, tail)
+
+  fold_a_stretch([], stretch, [])
+  stretch_is_folded(earlier, 0, found.head_end)
+  prove before + head == earlier[..found.head_end]
+  prove head + folded[head.size..] == folded
+  stays_folded(before, head, folded[head.size..])
+  fold_a_stretch(before, stretch, [])
+  prove before + stretch == word
+}
+
+// Two folded words that share a middle make a folded word, if the first has a letter just before
+// the middle that the second lacks, and the middle has all of the second's letters.
+proof fn stays_folded(before: [Size], middle: [Size], after: [Size]) {
+  require is_folded(before + middle), is_folded(middle + after)
+  require before.is_empty() or not middle.has(before[before.size - 1])
+  require every letter in after { middle.has(letter) }
+  claim is_folded(before + middle + after)
+  decreases before.size
+
+  if before.is_empty() { return }
+  word = before + middle
+  end = head_end(word)
+  start = tail_start(word)
+  prove start < before.size
+  stretch_is_folded(word, 0, end)
+  stretch_is_folded(word, start, word.size)
+  ends_stay(word, end, start)
+
+  stretch_is_folded(word, start + 1, word.size)
+  prove word[start + 1..] == before[start + 1..] + middle
+  stays_folded(before[start + 1..], middle, after)
+  folded_tail_is(word + after, start)
+  prove folded_tail(word + after) == word[start..] + after
+  head_ignores_known_letters(word, after)
+  joined_to_longer_tail(word[..end], word[start..], after)
+}
+
+// A head and a tail that are folded already stay as they are.
+proof fn ends_stay(word: [Size], end: Int, start: Int) {
+  require is_head_end(word, end), is_folded(word[..end])
+  require is_tail_start(word, start), is_folded(word[start..])
+  claim folded_head(word) == word[..end], folded_tail(word) == word[start..]
+
+  stretch_is_folded(word[..end], 0, end - 1)
+  folded_head_is(word, end)
+  stretch_is_folded(word[start..], 1, word.size - start)
+  folded_tail_is(word, start)
+}
+
+// An overlap ends with the head's last letter, so it can't reach past the tail's first copy of it.
+proof fn joined_to_longer_tail(head: [Size], tail: [Size], more: [Size]) {
+  require if head.last() is some(last) { tail.has(last) and not head[..head.size - 1].has(last) }
+  claim joined(head, tail + more) == joined(head, tail) + more
+  decreases head.size
+
+  if not head.is_prefix_of(tail) {
+    prove not head.is_prefix_of(tail + more)
+    joined_to_longer_tail(head[1..], tail, more)
+  }
+}
+
+// An overlap can only start at the head's last copy of the tail's first letter.
+proof fn only_one_overlap(head: [Size], tail: [Size], at: Int) {
+  require tail.size > 0, not tail[1..].has(tail[0])
+  require 0 <= at < head.size, head[at] == tail[0], not head[at + 1..].has(tail[0])
+  claim joined(head, tail)
+    == if head[at..].is_prefix_of(tail) { head[..at] + tail } else { head + tail }
+  decreases at
+
+  if at > 0 {
+    prove not head.is_prefix_of(tail)
+    only_one_overlap(head[1..], tail, at - 1)
+  } else {
+    no_overlap(head[1..], tail)
+  }
+}
+
+proof fn no_overlap(head: [Size], tail: [Size]) {
+  require tail.size > 0, not head.has(tail[0])
+  claim joined(head, tail) == head + tail
+
+  if not head.is_empty() { no_overlap(head[1..], tail) }
+}
