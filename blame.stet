@@ -6,6 +6,9 @@
 
 pub module
 
+// It's called while another error is being handled, so a panic would hide that error.
+must not panic
+
 import ./culprit {
   is_lowest_boundary, is_right_culprit, lowest_boundary, pick_culprit, remaining_frames, remains,
 }
@@ -39,6 +42,9 @@ pub data Report {
 // Applies the rules in order, so that a later one overrides an earlier one. Rules can test the
 // `noise_fields`, such as a line number, but the key leaves them out of any frame that has others.
 pub fn analyze(chain: [Frame], rules: [Rule], noise_fields: [Text] = []) -> Report {
+  claim never panics
+  claim terminates
+
   claim are_last_marks(result.marks, chain, rules)
   claim is_lowest_boundary(result.boundary, result.marks)
   claim is_right_culprit(result.culprit, result.marks)

@@ -13,10 +13,9 @@
 part proofs/fold
 
 import ./repeats {
-  fold_a_stretch, folded_head, folded_head_is, folded_tail, folded_tail_is, head_end,
-  head_ignores_known_letters, is_folded, is_head_end, is_tail_start, joined, new_letter_stays,
-  plain_fold, stretch_is_folded, tail_start, translated, folding_only_changes_repeats,
-  folding_is_shortest,
+  fold_a_stretch, folded_head, folded_head_is, folded_tail, folded_tail_is, folding_is_shortest,
+  folding_only_changes_repeats, head_end, head_ignores_known_letters, is_folded, is_head_end,
+  is_tail_start, joined, new_letter_stays, plain_fold, stretch_is_folded, tail_start, translated,
 }
 
 // Returns the positions of the items that are kept, in order. That includes the first copy of each
@@ -51,6 +50,7 @@ type Folded {
   positions: List<Size> = [],
   // Scratch space with a flag for each number. They're all false between calls of `push`.
   is_in_stretch: List<Bool> = [],
+  // Every number so far, with its repeats.
   pushed: ProofOnly<List<Size>> = proof_only([]),
 }
   claim @numbers == plain_fold(@pushed)
@@ -103,7 +103,7 @@ fn Folded.push(edit self, number: Size, position: Size) {
 data Stretch { start: Size, head_end: Size, tail_start: Size }
 
 // Whether the stretch is as long as it can be with its numbers, and its head and tail are right.
-// Its head lacks the list's last place, and its tail has only one copy of the last number.
+// Its head ends before the last number, and its tail has only one copy of that.
 spec fn is_last_stretch(stretch: Stretch, numbers: [Size]) -> Bool {
   start = stretch.start
   start < stretch.head_end < numbers.size
@@ -172,9 +172,7 @@ fn overlap(head: [Size], tail: [Size]) -> Size {
   proved require tail.size > 0 and head.has(tail[0]) and not tail[1..].has(tail[0])
   claim result <= tail.size and joined(head, tail) == head + tail[result..]
 
-  at = head.find_last_where(number => number == tail[0])
-    else panic("a head and its tail have the same numbers")
-
+  at = head.find_last_where(number => number == tail[0]) else never
   proof only_one_overlap(head, tail, at)
   if tail.first_items(head.size - at) == head[at..] { head.size - at } else { 0 }
 }

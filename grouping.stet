@@ -12,7 +12,7 @@ pub data Digest { hex: Text, frames: List<Size> }
 
 // Hashes the frames at these positions, with their repeats folded.
 pub fn digest(chain: [Frame], positions: [Size], noise_fields: [Text]) -> Digest {
-  require positions.all(at => at < chain.size)
+  proved require every at in positions { at < chain.size }
   claim every at in result.frames { positions.has(at) }
 
   // Folding from the bottom up keeps the copies that are nearest the error.
