@@ -5,6 +5,7 @@ import codec
 import sha256 { Sha256 }
 
 import ./fold { fold }
+import ./identity { identity }
 import ./rules { Frame }
 
 // A hash in hex, and the positions of the frames that went into it, in order.
@@ -26,21 +27,4 @@ pub fn digest(chain: [Frame], positions: [Size], noise_fields: [Text]) -> Digest
   }
 
   Digest { hex: codec.hex(hash.digest()), frames }
-}
-
-// Writes a frame's fields in order of name. Each name and value follows its size, so no text in a
-// field can pass for the end of a field or a frame.
-fn identity(frame: Frame, noise_fields: [Text]) -> Text {
-  // Without its noise, a frame that has nothing else would look like every other such frame.
-  is_all_noise = frame.all((name, _) => noise_fields.has(name))
-
-  var fields = List<(Str, Str)>()
-  for name, value in frame {
-    if is_all_noise or not noise_fields.has(name) { fields.push((name, value)) }
-  }
-
-  fields.sort()
-  var text = ""
-  for (name, value) in fields { text.add("{name.size}:{name}{value.size}:{value}") }
-  text + ";"
 }
