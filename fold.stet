@@ -14,8 +14,8 @@ part proofs/fold
 
 import ./repeats {
   fold_a_stretch, folded_head, folded_head_is, folded_tail, folded_tail_is, folding_is_shortest,
-  folding_only_changes_repeats, head_end, head_ignores_known_letters, is_folded, is_head_end,
-  is_tail_start, joined, new_letter_stays, plain_fold, stretch_is_folded, tail_start, translated,
+  head_end, head_ignores_known_letters, is_folded, is_head_end, is_tail_start, joined,
+  new_letter_stays, plain_fold, renaming_changes_nothing, stretch_is_folded, tail_start,
 }
 
 // Returns the positions of the items that are kept, in order. That includes the first copy of each
@@ -34,7 +34,7 @@ pub fn fold<Item: Key + Copy>(items: [Item]) -> List<Size> {
     folded.push(numbers.get_or_insert(item, numbers.size), position)
   }
 
-  proof numbering_changes_nothing(items, folded.pushed, folded.positions)
+  proof renaming_changes_nothing(items, folded.pushed, folded.positions)
   take folded.positions
 }
 

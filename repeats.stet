@@ -1,7 +1,7 @@
 // Says what it means for two words to differ only by repeats, and gives a slow, plain definition of
 // folding. A *word* is any list, such as a chain's frames, and its items are its *letters*.
 
-part proofs/repeats, proofs/shortest
+part proofs/repeats, proofs/shortest, proofs/renaming
 
 // Whether repeating and unrepeating stretches can turn one word into the other.
 pub spec fn differ_only_by_repeats<Letter: Exact>(a: [Letter], b: [Letter]) -> Bool {

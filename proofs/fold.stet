@@ -2,46 +2,6 @@
 
 part of fold
 
-// The positions that fold the items' numbers also fold the items.
-proof fn numbering_changes_nothing<Item: Exact>(items: [Item], numbers: [Size], kept: [Size]) {
-  require numbers.size == items.size
-  require every i in 0..items.size {
-    every j in 0..items.size { (items[i] == items[j]) == (numbers[i] == numbers[j]) }
-  }
-
-  require every at in kept { at < items.size }
-  require kept.map(at => numbers[at]) == plain_fold(numbers)
-  claim kept.map(at => items[at]) == plain_fold(items)
-
-  if items.is_empty() { return }
-  first = items[0]
-  kept_items = kept.map(at => items[at])
-  folding_only_changes_repeats(numbers)
-  translated(numbers, plain_fold(numbers), number => counterpart(number, numbers, items) else first)
-  prove numbers.map(number => counterpart(number, numbers, items) else first) == items
-  prove plain_fold(numbers).map(number => counterpart(number, numbers, items) else first)
-    == kept_items
-  folding_is_shortest(items, kept_items)
-
-  // A shorter folding of the items would give a shorter one of the numbers.
-  folding_only_changes_repeats(items)
-  translated(items, plain_fold(items), item => counterpart(item, items, numbers) else 0)
-  prove items.map(item => counterpart(item, items, numbers) else 0) == numbers
-  folding_is_shortest(
-    numbers,
-    plain_fold(items).map(item => counterpart(item, items, numbers) else 0),
-  )
-}
-
-// What the other word has where this one first has the letter.
-spec fn counterpart<Letter: Exact, Other: Exact>(
-  letter: Letter,
-  word: [Letter],
-  other: [Other],
-) -> Other? {
-  other.get(try word.find(letter))
-}
-
 // When a letter is added to a folded word, only the stretch that it closes can shrink.
 proof fn only_the_stretch_shrinks(word: [Size], found: Stretch) {
   require is_last_stretch(found, word), is_folded(word[..word.size - 1])

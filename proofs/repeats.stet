@@ -219,42 +219,6 @@ proof fn steps_in_context<Letter: Exact>(
   }
 }
 
-// Replacing each letter by another keeps a repeat a repeat.
-pub proof fn translated<Letter: Exact, Other: Exact>(
-  a: [Letter],
-  b: [Letter],
-  translate: fn(Letter) -> Other,
-) {
-  require differ_only_by_repeats(a, b)
-  claim differ_only_by_repeats(a.map(translate), b.map(translate))
-
-  unfold differ_only_by_repeats(a, b)
-  prove every route: Route {
-    if leads(route.steps, a, b) { differ_only_by_repeats(a.map(translate), b.map(translate)) }
-  } by {
-    steps_translated(route.steps, a, b, translate)
-  }
-}
-
-proof fn steps_translated<Letter: Exact, Other: Exact>(
-  steps: [Step],
-  a: [Letter],
-  b: [Letter],
-  translate: fn(Letter) -> Other,
-) {
-  require leads(steps, a, b)
-  claim differ_only_by_repeats(a.map(translate), b.map(translate))
-  decreases steps.size
-
-  if steps.first() is some(step) {
-    next = taken(step, a)
-    steps_translated(steps[1..], next, b, translate)
-    one_step_more(step, a.map(translate), next.map(translate), b.map(translate))
-  } else {
-    no_repeat(a.map(translate))
-  }
-}
-
 // Folding changes nothing but repeats. This is the theorem of Green and Rees.
 
 // Whatever lies between two copies of a word can go, if it has no other letters.
