@@ -9,11 +9,16 @@ pub module
 // It's called while another error is being handled, so a panic would hide that error.
 must not panic
 
+import codec
+
 import ./culprit {
-  is_lowest_boundary, is_right_culprit, lowest_boundary, pick_culprit, remaining_frames, remains,
+  is_lowest_boundary, is_right_culprit, keyed_positions, lowest_boundary, pick_culprit,
+  remaining_frames, remains,
 }
-import ./grouping { digest }
+import ./fold { is_increasing }
+import ./grouping { digest, fields_at, hash_of_text, key_text }
 import ./marks { apply_rules, are_last_marks }
+import ./repeats { plain_fold }
 import ./rules
 
 pub type Frame = rules.Frame
@@ -60,6 +65,14 @@ pub fn analyze(chain: [Frame], rules: [Rule], noise_fields: [Text] = []) -> Repo
   claim result.is_fallback == every at in 0..chain.size { not remains(result.marks, at) }
   claim result.is_fallback == result.key.starts_with("fallback-")
   claim result.is_fallback or every at in result.key_frames { remains(result.marks, at) }
+
+  // The key is the hash of the remaining frames, or else of all of them, without noise or repeats.
+  // `key_frames` lists just the frames that went into it. proved.stet has what follows from that.
+  spec keyed_frames = fields_at(chain, keyed_positions(result.marks), noise_fields)
+  spec hex = codec.hex_of(hash_of_text(key_text(keyed_frames)))
+  claim result.key == if result.is_fallback { "fallback-" + hex } else { hex }
+  claim is_increasing(result.key_frames) and every at in result.key_frames { at < chain.size }
+  claim fields_at(chain, result.key_frames, noise_fields) == plain_fold(keyed_frames)
 
   marks = apply_rules(chain, rules)
   remaining = remaining_frames(marks)

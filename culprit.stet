@@ -9,6 +9,16 @@ pub spec fn remains(marks: [Marking?], at: Int) -> Bool {
     and every below in at..marks.size { marks[below]?.mark != :boundary }
 }
 
+pub spec fn remaining_positions(marks: [Marking?]) -> [Int] {
+  range_list(0, marks.size).filter(at => remains(marks, at))
+}
+
+// The frames that a key is made from: those that remain, or else the whole chain.
+pub spec fn keyed_positions(marks: [Marking?]) -> [Int] {
+  remaining = remaining_positions(marks)
+  if remaining.is_empty() { range_list(0, marks.size) } else { remaining }
+}
+
 // Whether this is the lowest frame that's marked as a boundary, or none if no frame is.
 pub spec fn is_lowest_boundary(boundary: Size?, marks: [Marking?]) -> Bool {
   lowest = boundary else return every marking in marks { marking?.mark != :boundary }
@@ -33,6 +43,8 @@ pub fn remaining_frames(marks: [Marking?]) -> List<Size> {
   claim every i in 0..result.size {
     every j in 0..i { result[j] < result[i] }
   }
+
+  claim result == remaining_positions(marks)
 
   var remaining = List<Size>()
   first = if lowest_boundary(marks) is some(boundary) { boundary + 1 } else { 0 }

@@ -2,29 +2,96 @@
 // every group that they have.
 
 import codec
-import sha256 { Sha256 }
+import sha256 { Sha256, sha256_of }
 
-import ./fold { fold }
-import ./identity { identity }
+import ./fold { fold, is_increasing }
+import ./identity { Field, a_frame_reads_back, identity, key_fields, written }
+import ./repeats { direction_changes_nothing, plain_fold, renaming_changes_nothing }
 import ./rules { Frame }
 
 // A hash in hex, and the positions of the frames that went into it, in order.
 pub data Digest { hex: Text, frames: List<Size> }
 
+// The frames at these positions, without their noise.
+pub spec fn fields_at(chain: [Frame], positions: [Int], noise_fields: [Text]) -> [List<Field>] {
+  positions.map(at => if chain.get(at) is some(frame) {
+    key_fields(frame, noise_fields)
+  } else {
+    []
+  })
+}
+
+// The text that's hashed for these frames.
+pub spec fn key_text(frames: [List<Field>]) -> [u8] {
+  plain_fold(frames).flat_map(fields => written(fields))
+}
+
+// std only ties its hash to the SHA-256 standard for a text of under 2^60 bytes.
+pub spec fn hash_of_text(text: [u8]) -> [u8] {
+  opaque
+
+  claim result.size == 32
+  claim if text.size < 1 << 60 { result == sha256_of(text) } by {
+    Sha256.new().digest_after_new(text)
+  }
+
+  Sha256.new().digest_after(text)
+}
+
 // Hashes the frames at these positions, with their repeats folded.
 pub fn digest(chain: [Frame], positions: [Size], noise_fields: [Text]) -> Digest {
   proved require every at in positions { at < chain.size }
+  proved require is_increasing(positions)
+  spec given = fields_at(chain, positions, noise_fields)
   claim every at in result.frames { positions.has(at) }
+  claim is_increasing(result.frames)
+  claim fields_at(chain, result.frames, noise_fields) == plain_fold(given)
+  claim result.hex == codec.hex_of(hash_of_text(key_text(given)))
 
   // Folding from the bottom up keeps the copies that are nearest the error.
   upward = positions.reversed()
   identities = upward.map(at => identity(chain[at], noise_fields))
+  kept = fold(identities)
+  proof same_frames_are_kept(given, identities, kept)
 
   var hash = Sha256.new(), frames = List<Size>()
-  for kept in reverse fold(identities) {
-    hash.add(identities[kept])
-    frames.push(upward[kept])
+  for left, at in reverse kept {
+    invariant frames == kept[left..].reversed().map(done => upward[done])
+    invariant hash.digest_after(
+      plain_fold(given)[frames.size..].flat_map(fields => written(fields))
+    ) == hash_of_text(key_text(given))
+
+    spec was = hash
+    hash.add(identities[at])
+    frames.push(upward[at])
+    proof hash.digest_after_add(
+      was,
+      identities[at],
+      plain_fold(given)[frames.size..].flat_map(fields => written(fields)),
+    )
   }
 
   Digest { hex: codec.hex(hash.digest()), frames }
+}
+
+// Folding the frames' texts from the bottom up keeps the frames that a plain folding does.
+proof fn same_frames_are_kept(frames: [List<Field>], texts: [Text], kept: [Size]) {
+  spec upward = frames.reversed()
+
+  require texts.size == frames.size, every at, text in texts { text == written(upward[at]) }
+  require every at in kept { at < texts.size }
+  require kept.map(at => texts[at]) == plain_fold(texts)
+
+  claim kept.map(at => upward[at]).reversed() == plain_fold(frames)
+
+  prove every i in 0..texts.size {
+    every j in 0..texts.size {
+      if texts[i] == texts[j] { upward[i] == upward[j] }
+    }
+  } by {
+    a_frame_reads_back(upward[i], [], upward[j], [])
+  }
+
+  renaming_changes_nothing(upward, texts, kept)
+  direction_changes_nothing(frames)
 }
