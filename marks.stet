@@ -1,6 +1,6 @@
 // Applies rules to a chain in order, and records the last one that marked each frame.
 
-import ./rules { Frame, Mark, Rule }
+import ./rules { Frame, Mark, Rule, is_match }
 
 // A frame's mark, and the position in the list of rules of the one that set it.
 pub data Marking { mark: Mark, rule: Size }
@@ -34,7 +34,7 @@ pub spec fn are_last_marks(marks: [Marking?], chain: [Frame], rules: [Rule]) -> 
 // Whether a rule marks the frame at this position, by matching it or another one.
 pub spec fn reaches(rule: Rule, chain: [Frame], at: Int) -> Bool {
   any matched in 0..chain.size {
-    rule.matches(chain, matched) and match rule.target {
+    is_match(rule, chain, matched) and match rule.target {
       :frame => at == matched
       :all_above => at < matched
       :all_below => at > matched
@@ -55,12 +55,12 @@ fn apply_rule(edit marks: [Marking?], chain: [Frame], rule: Rule, marking: Marki
       if rule.matches(chain, at) { marks[at] = marking }
     }
     :all_above => for at in reverse 0..chain.size {
-      invariant has_matched == any done in at..chain.size { rule.matches(chain, done) }
+      invariant has_matched == any done in at..chain.size { is_match(rule, chain, done) }
 
       if has_matched { marks[at] = marking } else { has_matched = rule.matches(chain, at) }
     }
     :all_below => for at in 0..chain.size {
-      invariant has_matched == any done in 0..at { rule.matches(chain, done) }
+      invariant has_matched == any done in 0..at { is_match(rule, chain, done) }
 
       if has_matched { marks[at] = marking } else { has_matched = rule.matches(chain, at) }
     }

@@ -1,14 +1,18 @@
 // The rules that compare two calls of `analyze`. The package's users can't import this file.
 
-part proofs/laws
+part proofs/laws, proofs/local
 
 import codec
 
-import ./blame { Frame, Report, Rule, analyze }
-import ./culprit { keyed_positions }
+import ./blame { Frame, Mark, Marking, Report, Rule, analyze }
+import ./culprit { keyed_positions, remaining_positions, remains }
 import ./grouping { fields_at, hash_of_text, key_text }
-import ./identity { Field, a_frame_reads_back, written }
-import ./repeats { differ_only_by_repeats, folds_alike_exactly_by_repeats, plain_fold }
+import ./identity { Field, a_frame_reads_back, key_fields, written }
+import ./marks { are_last_marks, reaches }
+import ./repeats {
+  differ_only_by_repeats, folds_alike_exactly_by_repeats, no_repeat, one_repeat, plain_fold,
+}
+import ./rules { is_match, meets }
 
 // The frames that remain, or else the whole chain, without their noise. Two of these frames are
 // equal exactly when the given ones agree (`same_fields_exactly_when_agreeing`).
@@ -62,3 +66,62 @@ pub proof fn other_chains_are_kept_apart(
 }
 
 spec fn collide(a: [u8], b: [u8]) -> Bool { a != b and hash_of_text(a) == hash_of_text(b) }
+
+// Whether each rule tests no neighbor, and marks only the frame that it matches.
+spec fn are_local(rules: [Rule]) -> Bool {
+  every rule in rules {
+    rule.frame_above is none and rule.frame_below is none and rule.target == :frame
+  }
+}
+
+// Under local rules, one more copy of any stretch changes no key, and so nor does any number.
+pub proof fn recursion_changes_no_key(
+  shallow: [Frame],
+  deep: [Frame],
+  before: [Frame],
+  stretch: [Frame],
+  after: [Frame],
+  rules: [Rule],
+  noise_fields: [Text],
+) {
+  require are_local(rules)
+  require identical(shallow, before + stretch + after)
+  require identical(deep, before + stretch + stretch + after)
+  claim analyze(deep, rules, noise_fields).key == analyze(shallow, rules, noise_fields).key
+
+  keyed_locally(shallow, analyze(shallow, rules, noise_fields), rules, noise_fields)
+  keyed_locally(deep, analyze(deep, rules, noise_fields), rules, noise_fields)
+  a_repeat_stays_a_repeat(
+    judged(before, rules, noise_fields),
+    judged(stretch, rules, noise_fields),
+    judged(after, rules, noise_fields),
+  )
+  agreeing_chains_share_a_key(deep, rules, shallow, rules, noise_fields)
+}
+
+// Under local rules, taking out an ignored frame changes no key but a fallback one.
+pub proof fn an_ignored_frame_changes_no_key(
+  longer: [Frame],
+  shorter: [Frame],
+  at: Size,
+  rules: [Rule],
+  noise_fields: [Text],
+) {
+  require are_local(rules), at < longer.size, identical(shorter, longer[..at] + longer[at + 1..])
+
+  spec with_it = analyze(longer, rules, noise_fields)
+  spec without_it = analyze(shorter, rules, noise_fields)
+  claim if with_it.marks[at]?.mark == :ignored {
+    with_it.is_fallback == without_it.is_fallback
+      and (with_it.is_fallback or with_it.key == without_it.key)
+  }
+
+  if with_it.marks[at]?.mark == :ignored {
+    keyed_locally(longer, with_it, rules, noise_fields)
+    keyed_locally(shorter, without_it, rules, noise_fields)
+    marked_locally(longer, with_it.marks, rules, at)
+    frames = judged(longer, rules, noise_fields)
+    an_ignored_frame_leaves_nothing(frames, at)
+    prove judged(shorter, rules, noise_fields) == frames[..at] + frames[at + 1..]
+  }
+}

@@ -65,12 +65,16 @@ pub spec fn meets(frame: Frame, conditions: [Condition]) -> Bool {
 }
 
 // Whether the rule matches the frame at this position. The frame above it comes just before it.
+pub spec fn is_match(rule: Rule, chain: [Frame], at: Int) -> Bool {
+  opaque
+  0 <= at < chain.size
+    and meets(chain[at], rule.frame)
+    and (if rule.frame_above is some(above) { at > 0 and meets(chain[at - 1], above) })
+    and (if rule.frame_below is some(below) { at + 1 < chain.size and meets(chain[at + 1], below) })
+}
+
 pub fn Rule.matches(self, chain: [Frame], at: Size) -> Bool {
-  claim result
-    == (at < chain.size
-      and meets(chain[at], @frame)
-      and (if @frame_above is some(above) { at > 0 and meets(chain[at - 1], above) })
-      and (if @frame_below is some(below) { at + 1 < chain.size and meets(chain[at + 1], below) }))
+  claim result == is_match(self, chain, at)
 
   if not has_frame(chain, at, @frame) { return false }
   if @frame_above is some(above) and not has_frame(chain, at - 1, above) { return false }
