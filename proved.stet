@@ -1,13 +1,15 @@
 // The rules that compare two calls of `analyze`. The package's users can't import this file.
 
-part proofs/laws, proofs/local
+part proofs/laws, proofs/local, proofs/noise
 
 import codec
 
-import ./blame { Frame, Mark, Marking, Report, Rule, analyze }
+import ./blame { Condition, Frame, Mark, Marking, Report, Rule, analyze }
 import ./culprit { keyed_positions, remaining_positions, remains }
 import ./grouping { fields_at, hash_of_text, key_text }
-import ./identity { Field, a_frame_reads_back, key_fields, written }
+import ./identity {
+  Field, a_frame_reads_back, agree, key_fields, same_fields_exactly_when_agreeing, written,
+}
 import ./marks { are_last_marks, reaches }
 import ./repeats {
   differ_only_by_repeats, folds_alike_exactly_by_repeats, no_repeat, one_repeat, plain_fold,
@@ -124,4 +126,35 @@ pub proof fn an_ignored_frame_changes_no_key(
     an_ignored_frame_leaves_nothing(frames, at)
     prove judged(shorter, rules, noise_fields) == frames[..at] + frames[at + 1..]
   }
+}
+
+// Whether no condition of any rule names one of these fields.
+spec fn never_test(rules: [Rule], fields: [Text]) -> Bool {
+  every rule in rules {
+    avoid(rule.frame, fields)
+      and avoid(rule.frame_above else [], fields)
+      and avoid(rule.frame_below else [], fields)
+  }
+}
+
+spec fn avoid(conditions: [Condition], fields: [Text]) -> Bool {
+  every condition in conditions {
+    match condition {
+      :equals(field, _) | :like(field, _) | :unlike(field, _) | :missing(field) =>
+        not fields.has(field)
+    }
+  }
+}
+
+// Under any rules that don't test it, noise changes neither a mark nor the key.
+pub proof fn noise_changes_no_key(a: [Frame], b: [Frame], rules: [Rule], noise_fields: [Text]) {
+  require never_test(rules, noise_fields)
+  require a.size == b.size, every at in 0..a.size { agree(a[at], b[at], noise_fields) }
+
+  spec first = analyze(a, rules, noise_fields)
+  spec second = analyze(b, rules, noise_fields)
+  claim first.marks == second.marks, first.key == second.key
+
+  marked_alike(a, first.marks, b, second.marks, rules, noise_fields)
+  keyed_alike(a, b, keyed_positions(first.marks), noise_fields)
 }
