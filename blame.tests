@@ -99,3 +99,11 @@ test "the key's frames are enough to make the same key" (names: List<Name>) {
   report = analyze(chain, rules_by_name())
   expect analyze(report.key_frames.map(at => chain[at]), rules_by_name()).key == report.key
 }
+
+test "the key's frames include the lowest copy of each frame that remains" (names: List<Name>) {
+  report = analyze(chain_of(names), rules_by_name())
+  for name in names.filter(name => name is not :noise1 | :noise2) {
+    expect names.find_last_where(other => other == name) is some(lowest)
+      and report.key_frames.has(lowest)
+  }
+}

@@ -1,3 +1,5 @@
+import random
+
 import ./repeats { plain_fold }
 
 fn shortest(word: [u8]) -> List<u8> { fold(word).map(position => word[position]) }
@@ -37,6 +39,20 @@ test "repeating a stretch changes nothing" (
     word.extend(stretch)
     expect shortest(word + after) == once
   }
+}
+
+// The plain definition is too slow for so many letters.
+test "nested and overlapping repeats of a word with many letters change nothing" (seed: u64) {
+  var rng = random.new(seed)
+  word = List.filled_by(200, _ => u8(rng.below(60)))
+  var longer = copy word
+  for _ in 0..20 {
+    start = rng.below(longer.size)
+    end = min(start + rng.below(100), longer.size)
+    longer = longer[..end] + longer[start..]
+  }
+
+  expect shortest(longer) == shortest(word)
 }
 
 test "it agrees with the plain definition" (word: List<Letter>) {
