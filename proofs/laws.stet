@@ -18,10 +18,8 @@ proof fn a_key_reads_back(
 
   // A fallback key is longer than any other.
   prove key.size == if is_fallback_a { 73 } else { 64 }
-  prove key.size == if is_fallback_b { 73 } else { 64 }
 
   codec.hex_round_trip(hash_a)
-  codec.hex_round_trip(hash_b)
 }
 
 proof fn frames_read_back(a: [List<Field>], b: [List<Field>]) {

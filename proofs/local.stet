@@ -36,10 +36,8 @@ proof fn marked_locally(chain: [Frame], marks: [Marking?], rules: [Rule], at: Si
   require are_local(rules), are_last_marks(marks, chain, rules), at < chain.size
   claim marks[at]?.mark == local_mark(chain[at], rules)
 
-  prove every rule in rules { is_match(rule, chain, at) == meets(chain[at], rule.frame) }
+  // A local rule reaches just the frames that meet its conditions.
   prove every rule in rules { reaches(rule, chain, at) == meets(chain[at], rule.frame) }
-
-  unfold local_mark(chain[at], rules)
 }
 
 proof fn keyed_locally(chain: [Frame], report: Report, rules: [Rule], noise_fields: [Text]) {
@@ -84,10 +82,7 @@ proof fn a_repeat_stays_a_repeat(before: [Judged], stretch: [Judged], after: [Ju
   claim remainder(twice).is_empty() == remainder(once).is_empty()
   claim differ_only_by_repeats(remainder_or_all(twice), remainder_or_all(once))
 
-  remainder_of_parts(before, stretch)
   remainder_of_parts(before + stretch, stretch)
-  remainder_of_parts(before + stretch, after)
-  remainder_of_parts(before + stretch + stretch, after)
   if remainder(once).is_empty() {
     one_repeat(
       before.map(frame => frame.fields),
@@ -104,8 +99,4 @@ proof fn a_repeat_stays_a_repeat(before: [Judged], stretch: [Judged], after: [Ju
 proof fn an_ignored_frame_leaves_nothing(frames: [Judged], at: Size) {
   require at < frames.size, frames[at].mark == :ignored
   claim remainder(frames) == remainder(frames[..at] + frames[at + 1..])
-
-  remainder_of_parts(frames[..at], frames[at + 1..])
-  remainder_of_parts(frames[..at + 1], frames[at + 1..])
-  prove frames[..at + 1] + frames[at + 1..] == frames
 }

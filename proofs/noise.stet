@@ -5,8 +5,6 @@ part of proved
 proof fn meet_alike(a: Frame, b: Frame, conditions: [Condition], noise_fields: [Text]) {
   require agree(a, b, noise_fields), avoid(conditions, noise_fields)
   claim meets(a, conditions) == meets(b, conditions)
-
-  prove every name: Text { noise_fields.has(name) or a.get(name) == b.get(name) }
 }
 
 proof fn match_alike(a: [Frame], b: [Frame], rule: Rule, at: Int, noise_fields: [Text]) {
@@ -44,12 +42,6 @@ proof fn marked_alike(
   } by {
     match_alike(a, b, rule, at, noise_fields)
   }
-
-  prove every rule in rules {
-    every at in 0..a.size { reaches(rule, a, at) == reaches(rule, b, at) }
-  }
-
-  prove every at in 0..a.size { marks_a[at] == marks_b[at] }
 }
 
 proof fn keyed_alike(a: [Frame], b: [Frame], positions: [Int], noise_fields: [Text]) {

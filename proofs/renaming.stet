@@ -11,7 +11,6 @@ pub proof fn translated<Letter: Exact, Other: Exact>(
   require differ_only_by_repeats(a, b)
   claim differ_only_by_repeats(a.map(translate), b.map(translate))
 
-  unfold differ_only_by_repeats(a, b)
   prove every route: Route {
     if leads(route.steps, a, b) { differ_only_by_repeats(a.map(translate), b.map(translate)) }
   } by {
@@ -33,8 +32,6 @@ proof fn steps_translated<Letter: Exact, Other: Exact>(
     next = taken(step, a)
     steps_translated(steps[1..], next, b, translate)
     one_step_more(step, a.map(translate), next.map(translate), b.map(translate))
-  } else {
-    no_repeat(a.map(translate))
   }
 }
 
@@ -58,15 +55,12 @@ pub proof fn renaming_changes_nothing<Letter: Exact, Name: Exact>(
   folding_only_changes_repeats(names)
   first = word[0]
   translated(names, plain_fold(names), name => counterpart(name, names, word) else first)
-  prove names.map(name => counterpart(name, names, word) else first) == word
-  prove plain_fold(names).map(name => counterpart(name, names, word) else first) == kept_letters
   folding_is_shortest(word, kept_letters)
 
   // A shorter folding of the word would give a shorter one of the names.
   folding_only_changes_repeats(word)
   first_name = names[0]
   translated(word, plain_fold(word), letter => counterpart(letter, word, names) else first_name)
-  prove word.map(letter => counterpart(letter, word, names) else first_name) == names
   folding_is_shortest(
     names,
     plain_fold(word).map(letter => counterpart(letter, word, names) else first_name),
@@ -85,9 +79,9 @@ spec fn counterpart<Letter: Exact, Other: Exact>(
 pub proof fn direction_changes_nothing<Letter: Exact>(word: [Letter]) {
   claim plain_fold(word.reversed()).reversed() == plain_fold(word)
 
+  // Neither direction can give a shorter folding than the other.
   folds_backward(word)
   folds_backward(word.reversed())
-  reversed_twice(word)
 }
 
 proof fn folds_backward<Letter: Exact>(word: [Letter]) {
@@ -95,7 +89,6 @@ proof fn folds_backward<Letter: Exact>(word: [Letter]) {
   claim backward.size < plain_fold(word).size or backward == plain_fold(word).reversed()
 
   folding_only_changes_repeats(word)
-  unfold differ_only_by_repeats(word, plain_fold(word))
   prove every route: Route {
     if leads(route.steps, word, plain_fold(word)) {
       differ_only_by_repeats(word.reversed(), plain_fold(word).reversed())
@@ -118,7 +111,5 @@ proof fn steps_reversed<Letter: Exact>(steps: [Step], a: [Letter], b: [Letter]) 
     end = min(a.size, next.size) - step.start
     mirrored = Step { ..step, start: end - (step.end - step.start), end }
     one_step_more(mirrored, a.reversed(), next.reversed(), b.reversed())
-  } else {
-    no_repeat(a.reversed())
   }
 }

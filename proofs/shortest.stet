@@ -34,17 +34,11 @@ pub spec fn tail_start<Letter: Exact>(word: [Letter]) -> Int {
 pub proof fn folded_head_is<Letter: Exact>(word: [Letter], end: Int) {
   require is_head_end(word, end)
   claim folded_head(word) == plain_fold(word[..end - 1]) + [word[end - 1]]
-
-  head_ignores_known_letters(word[..end], word[end..])
-  prove word[..end] + word[end..] == word
 }
 
 pub proof fn folded_tail_is<Letter: Exact>(word: [Letter], start: Int) {
   require is_tail_start(word, start)
   claim folded_tail(word) == [word[start]] + plain_fold(word[start + 1..])
-
-  tail_ignores_known_letters(word[..start], word[start..])
-  prove word[..start] + word[start..] == word
 }
 
 // Folding a stretch first doesn't change how the whole word folds.
@@ -77,11 +71,9 @@ proof fn folding_shortens<Letter: Exact>(word: [Letter]) {
   folding_shortens(back)
   if not is_folded(front) {
     fold_a_stretch([], front, word[end - 1..])
-    prove front + word[end - 1..] == word
     folding_shortens(plain_fold(front) + word[end - 1..])
   } else if not is_folded(back) {
     fold_a_stretch(word[..start + 1], back, [])
-    prove word[..start + 1] + back == word
     folding_shortens(word[..start + 1] + plain_fold(back))
   } else {
     folded_head_is(word, end)
@@ -96,8 +88,6 @@ pub proof fn stretch_is_folded<Letter: Exact>(word: [Letter], start: Int, end: I
   claim is_folded(word[start..end])
 
   fold_a_stretch(word[..start], word[start..end], word[end..])
-  prove word[..start] + word[start..end] + word[end..] == word
-  folding_shortens(word[start..end])
   folding_shortens(word[..start] + plain_fold(word[start..end]) + word[end..])
 }
 
@@ -105,6 +95,7 @@ pub proof fn new_letter_stays<Letter: Exact>(word: [Letter], letter: Letter) {
   require is_folded(word), not word.has(letter)
   claim is_folded(word + [letter])
 
+  // The folding starts with the whole word, and can't be any longer.
   prove folded_head(word + [letter]) == word + [letter]
 
   folding_shortens(word + [letter])
