@@ -79,6 +79,9 @@ pub fn analyze(chain: [Frame], rules: [Rule], noise_fields: [Text] = []) -> Repo
   is_fallback = remaining.is_empty()
   keyed = if is_fallback { List<Size>.filled_by(chain.size, at => Size(at)) } else { remaining }
   hashed = digest(chain, keyed, noise_fields)
+
+  // A hash can't pass for a fallback key, since "l" isn't a hex digit.
+  prove hashed.hex[2] != 'l'
   Report {
     key: if is_fallback { "fallback-{hashed.hex}" } else { hashed.hex },
     is_fallback,

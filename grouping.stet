@@ -47,6 +47,7 @@ pub fn digest(chain: [Frame], positions: [Size], noise_fields: [Text]) -> Digest
   claim is_increasing(result.frames)
   claim fields_at(chain, result.frames, noise_fields) == plain_fold(given)
   claim result.hex == codec.hex_of(hash_of_text(key_text(given)))
+  claim result.hex.size == 64 and every digit in result.hex.bytes { digit is '0'..='9' | 'a'..='f' }
 
   // Folding from the bottom up keeps the copies that are nearest the error.
   upward = positions.reversed()
@@ -71,6 +72,7 @@ pub fn digest(chain: [Frame], positions: [Size], noise_fields: [Text]) -> Digest
     )
   }
 
+  proof codec.hex_digits_match_bytes(hash_of_text(key_text(given)))
   Digest { hex: codec.hex(hash.digest()), frames }
 }
 
