@@ -11,6 +11,8 @@
   none is owned, it's the remaining frame that's nearest the error.
 - **When do two frames "agree"?** Here, when they have the same fields, apart from those that the
   user names as noise, such as a line number.
+- **Should rules see a chain before or after its repeats are folded?** Here it's before, in the
+  order that the spec lists them. So some rules can tell depths of recursion apart (rule 1).
 - **Which rule "last affected" a frame that a boundary cuts off?** Here, it's still the last rule
   that marked that frame, if any did. The report names the boundary separately.
 
@@ -19,15 +21,17 @@
    whatever the rules are. Where no frame remains, their whole chains are compared in that way.
    - A rule is *local* if it tests no neighbor and marks only the frame that it matches. If all my
      rules are local, the depth of a recursion never changes the key, and an ignored frame only
-     changes a fallback key. Nor do the values of noise fields matter, unless a rule tests them.
+     changes a fallback key.
    - Other rules can leave different frames at different depths. Even so, five identical copies of
      a stretch get the same key as any greater number.
+   - Noise fields never change the key, unless a rule tests them or a frame has nothing else.
 2. Errors whose remaining frames differ by more than noise and repeats land in different groups.
 3. A frame that I ignored is never blamed, and nor is a boundary or anything above one.
 4. If any frame remains, one is blamed, and it's one of mine if any of mine remain.
 5. A later rule overrides an earlier one, and I'm told the last rule that marked each frame.
 6. If my rules discard everything, I'm told so, and unrelated chains still get different keys.
 7. A key that I stored still names the same group tomorrow, on any machine.
+8. No chain or rule makes the package panic, which would hide the error that I was handling.
 
 ## Other rules that a user would notice
 - A frame that has nothing but noise fields, such as a bare address, keeps them in the key, since it

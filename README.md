@@ -65,25 +65,47 @@ Repeats may be of any length, and may be nested or overlap. Two chains share a k
 unrepeating stretches can turn the remaining frames of one into those of the other, and otherwise
 they don't. So `a b a b c` is grouped with `a b c`, but `a b a c` isn't.
 
+Which frames remain is up to your rules. A rule is *local* if it tests no neighbor and marks only
+the frame that it matches. If all of yours are, the depth of a recursion never changes the key.
+Others can leave different frames at different depths: a rule that ignores `w` just below `main`
+leaves `main x` of `main w x`, but `main w x` of `main w w x`.
+
 A million frames take about a second with ten rules, if no recursive stretch has more than a few
 hundred different frames. At worst the time grows with the square of the chain's length: 50,000
 different frames that all come back take 3.5 seconds. Limit the length of a chain from a stranger.
 
 ## What's proved and what's tested
-Proved, for every call that returns:
+Proved of every call of `analyze`, by the claims in blame.stet:
+- It ends and doesn't panic, though it can still run out of memory.
+- Each frame has the mark of the last rule that reached it, and the report names that rule. That
+  covers conditions, neighbors and targets, but takes a pattern's meaning from Stet's `glob`.
 - An ignored frame is never blamed, and nor is a boundary or a frame above one.
-- The culprit is the one that the table describes, so there's one whenever a frame remains.
-- Each frame has the mark of the last rule that reached it, and the report names that rule. Whether
-  a rule's conditions match a frame and its neighbors is only tested.
-- The flag and the `fallback-` prefix appear exactly when no frame remains. Otherwise `key_frames`
-  lists no discarded frame.
+- The culprit and the boundary are the ones that the table describes, so there's a culprit whenever
+  a frame remains.
+- The flag and the `fallback-` prefix appear exactly when no frame remains.
+- The key is the hash of the remaining frames, or else of the whole chain, without their noise and
+  folded to their one shortest form. So it depends on nothing else, such as the machine or the
+  order of a frame's fields.
+- `key_frames` lists the frames that were hashed, in order. None is a discarded one, unless the key
+  is a fallback.
+
+Proved of any two calls with the same noise fields, in proved.stet:
+- Chains whose remaining frames differ only by repeats and noise get the same key, whatever the
+  rules. If nothing remains of either, the same goes for their whole chains.
+- No other chains get the same key, unless two different texts have the same SHA-256.
+- Under local rules, another copy of a stretch never changes the key, and an ignored frame can only
+  change a fallback key.
+- If no rule tests a noise field, chains that differ only in noise get the same marks and key. A
+  frame that has nothing but noise fields is the exception, since they then stay in the key.
+
+The proofs rely on what Stet's libraries claim, and those tie the hash to the SHA-256 standard for
+under 2^60 bytes. The lemmas are in proofs/, and a reader can skip them.
 
 Only tested:
-- Repeats don't change the key. That's proved of a slow, plain definition of folding (repeats.stet).
-  The real one is compared with it on generated chains and on all short ones, and finds exactly the
-  published number of distinct folded chains of up to four different frames (332,380).
-- The key depends on just the remaining frames' fields, tells different chains apart (fallback keys
-  too), and matches fixed samples, so that stored keys stay valid.
-- `boundary` is the lowest one, and a chain of a million frames gets the right key.
-
-Some indexes, mostly in the folding, are checked at run time. No input is known to fail them.
+- What `*`, `?` and `\` match in a pattern.
+- Under rules that aren't local, five identical copies of a stretch get the same key as any more.
+- `key_frames` has the lowest copy of each frame, and not just an agreeing one.
+- Stored keys stay valid. The proofs would follow a change to both the hashed text and its
+  definition, so fixed samples of that text and of keys guard it.
+- Chains of a million frames finish. No limit on time or memory is proved, and the times above were
+  measured by hand.
