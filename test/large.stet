@@ -3,6 +3,9 @@ import blame { Frame, Report, Rule }
 
 const million = 1_000_000
 
+// README.md promises about a second for each of these chains. The rest is for a slow machine.
+const time_limit = 30s
+
 data Failed { check: Text }
 
 fn frame(function: Str) -> Frame { Map.of_pairs([("function", function)]) }
@@ -17,7 +20,18 @@ fn analyze(numbers: [Int]) -> Report {
     Rule { frame_below: [:equals("function", "raise")], mark: :owned },
   ]
 
-  blame.analyze(chain, rules)
+  began = Clock.monotonic()
+  report = blame.analyze(chain, rules)
+  took = Clock.monotonic() - began
+  check("{chain.size} frames take under {time_limit}, and not {took}", took < time_limit)
+  report
+}
+
+// 0 1 0 2 0 1 0 and so on. Each number doubles the length, and nothing in it can be folded.
+fn unfoldable(different: Int) -> List<Int> {
+  var numbers = List<Int>()
+  for number in 0..different { numbers += [number] + copy numbers }
+  numbers
 }
 
 fn check(name: Str, has_passed: Bool) {
@@ -34,6 +48,13 @@ fn main() {
 
   different = analyze(List.filled_by(million, at => at))
   check("different frames are all kept", different.key_frames.size == million + 1)
+
+  // Each turn of this cycle closes a stretch that has all of the half million frames below it.
+  below = unfoldable(19)
+  once = analyze(List.filled_by(19, at => at) + below)
+  often = analyze(List.filled_by(19 * 25_000, at => at % 19) + below)
+  check("a cycle above a long chain of the same frames folds", often.key == once.key)
+  check("the chain below that cycle is kept", often.key_frames.size > below.size)
 
   // Folding is slowest when many different frames come back.
   twice = analyze(List.filled_by(20_000, at => at % 10_000))
