@@ -12,20 +12,25 @@
 
 part proofs/fold
 
+import cost
+
 import ./repeats {
   fold_a_stretch, folded_head, folded_head_is, folded_tail, folded_tail_is, folding_is_shortest,
-  head_end, head_ignores_known_letters, is_folded, is_head_end, is_tail_start, joined,
-  new_letter_stays, plain_fold, renaming_changes_nothing, stretch_is_folded, tail_start,
+  has_same_letters, head_end, head_ignores_known_letters, is_folded, is_head_end, is_tail_start,
+  joined, new_letter_stays, plain_fold, renaming_changes_nothing, stretch_is_folded, tail_start,
 }
 
 // Returns the positions of the items that are kept, in order. That includes the first copy of each
 // item. An item that has appeared before costs a scan of the stretch that it closes.
-pub fn fold<Item: Key + Copy>(items: [Item]) -> List<Size> {
+pub fn fold(items: [Text]) -> List<Size> {
   claim every position in result { position < items.size }
   claim is_increasing(result)
   claim result.map(position => items[position]) == plain_fold(items)
 
-  var numbers = Map<Item, Size>(), folded = Folded {}
+  // If there are few different items, no arrangement of them makes the work outgrow the list.
+  claim cost.steps() <= 8 * items.size * different(items).size + items.sum(item => item.size)
+
+  var numbers = Map<Text, Size>(), folded = Folded {}
   for position, item in items {
     invariant folded.pushed.size == position and folded.is_in_stretch.size == numbers.size
     invariant every number, entry in numbers.entry_list() { entry.value == number }
@@ -36,6 +41,15 @@ pub fn fold<Item: Key + Copy>(items: [Item]) -> List<Size> {
 
   proof renaming_changes_nothing(items, folded.pushed, folded.positions)
   take folded.positions
+}
+
+// One copy of each item.
+spec fn different(items: [Text]) -> [Text] {
+  claim has_same_letters(result, items) and result.all_distinct(item => item)
+
+  last = items.last() else return []
+  rest = items[..items.size - 1]
+  if rest.has(last) { different(rest) } else { different(rest) + [last] }
 }
 
 pub spec fn is_increasing(positions: [Size]) -> Bool {
