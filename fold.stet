@@ -9,8 +9,10 @@
 // It rests on a theorem about free bands (Green and Rees, 1952). Call the shortest start of a
 // stretch that has all of its different items its *head*, and the shortest such end its *tail*.
 // The stretch is equivalent to its head followed by its tail, whatever lies between them.
+// An item that comes back *closes* the longest stretch that ends with it, and has only the items
+// that appeared since its previous copy.
 
-part proofs/fold
+part proofs/fold, proofs/stretches, proofs/ages
 
 import cost
 
@@ -21,7 +23,7 @@ import ./repeats {
 }
 
 // Returns the positions of the items that are kept, in order. That includes the first copy of each
-// item. An item that has appeared before costs a scan of the stretch that it closes.
+// item.
 pub fn fold(items: [Text]) -> List<Size> {
   claim every position in result { position < items.size }
   claim is_increasing(result)
@@ -35,11 +37,17 @@ pub fn fold(items: [Text]) -> List<Size> {
     invariant folded.pushed.size == position and folded.is_in_stretch.size == numbers.size
     invariant every number, entry in numbers.entry_list() { entry.value == number }
     invariant every at in 0..position { numbers.get(items[at]) == folded.pushed[at] }
+    invariant every known, _ in numbers { items.has(known) }
+    invariant cost.steps() + folded.saved_steps()
+      <= 8 * position * numbers.size + items[..position].sum(done => done.size)
 
+    spec known = numbers.size
     folded.push(numbers.get_or_insert(item, numbers.size), position)
+    prove position * known <= position * numbers.size
   }
 
   proof renaming_changes_nothing(items, folded.pushed, folded.positions)
+  proof pigeonhole(numbers.keys(), known => known, different(items))
   take folded.positions
 }
 
@@ -64,6 +72,11 @@ type Folded {
   positions: List<Size> = [],
   // Scratch space with a flag for each number. They're all false between calls of `push`.
   is_in_stretch: List<Bool> = [],
+  // For each number, where the head ends in the stretch that its next copy would close. A head can
+  // be most of the list, even with few different numbers, so it's too slow to search for that.
+  head_ends: List<Size> = [],
+  // A new number ends the head of every stretch. That's stored once, and overrides earlier ends.
+  newest_end: Size = 0,
   // Every number so far, with its repeats.
   pushed: ProofOnly<List<Size>> = proof_only([]),
 }
@@ -75,118 +88,141 @@ type Folded {
   claim is_increasing(@positions)
   claim every number in @pushed { number < @is_in_stretch.size }
   claim every number, flag in @is_in_stretch { @pushed.has(number) and not flag }
+  claim @head_ends.size == @is_in_stretch.size
+  claim are_head_ends(@head_ends, @newest_end, @numbers)
+
+// A number's next copy costs a few passes back to its last one, so each `push` saves up for that.
+spec fn Folded.saved_steps(self) -> Int { 7 * total_age(@numbers, @is_in_stretch.size) }
 
 fn Folded.push(edit self, number: Size, position: Size) {
   proved require number <= @is_in_stretch.size and position == @pushed.size
   claim @pushed == old @pushed + [number]
   claim @is_in_stretch.size == max(old @is_in_stretch.size, number + 1)
+  claim cost.steps() + @saved_steps() <= (old self).saved_steps() + 7 * @is_in_stretch.size
 
+  spec before = @numbers
   proof {
     fold_a_stretch([], @pushed, [])
     fold_a_stretch([], @pushed, [number])
+    prove is_folded(before)
   }
 
   @pushed = proof_only(@pushed + [number])
   @numbers.push(number)
   @positions.push(position)
   if number == @is_in_stretch.size {
-    proof new_letter_stays(old @numbers, number)
+    proof {
+      new_letter_stays(before, number)
+      new_number_ends_every_head(before, number, @head_ends, @newest_end)
+      others_age_by_one(before, @numbers, number, number + 1)
+    }
+
     @is_in_stretch.push(false)
+    @head_ends.push(@numbers.size)
+    @newest_end = @numbers.size
     return
   }
 
-  // The rest was already as short as it could be, so only the stretch that this item closes can
-  // shrink.
-  stretch = last_stretch(@numbers, edit @is_in_stretch)
-  proof only_the_stretch_shrinks(@numbers, stretch)
-  if stretch.head_end > stretch.tail_start {
-    proof only_one_overlap(
-      @numbers[stretch.start..stretch.head_end],
-      @numbers[stretch.tail_start..],
-      stretch.tail_start - stretch.start,
-    )
-    return
+  // The rest was already as short as it could be, so only the stretch that this closes can shrink.
+  head_end = max(@head_ends[number], @newest_end)
+  prove @numbers[..before.size] == before
+  tail_start = find_tail_start(@numbers, edit @is_in_stretch)
+  tail_size = @numbers.size - tail_start
+  spec closed = Stretch { start: stretch_of(before, number).start, head_end, tail_start }
+  proof {
+    the_stretch_is_found(before, number, @head_ends, @newest_end, closed)
+    only_the_stretch_shrinks(before, number, closed)
   }
 
-  shared = overlap(@numbers[stretch.start..stretch.head_end], @numbers[stretch.tail_start..])
-  @numbers.remove_range(stretch.head_end, stretch.tail_start + shared)
-  @positions.remove_range(stretch.head_end, stretch.tail_start + shared)
+  if head_end <= tail_start {
+    shared = overlap(@numbers[..head_end], @numbers[tail_start..])
+    cut_out(edit @numbers, head_end, tail_start + shared)
+    cut_out(edit @positions, head_end, tail_start + shared)
+  }
+
+  proof {
+    prove @numbers == plain_fold(before + [number])
+    closing_a_stretch(before, number, closed, @numbers)
+    folding_ages_nothing(before, number, closed, @numbers, @head_ends.size)
+  }
+
+  tail = @numbers.last_items(tail_size)
+  store_head_ends(edit @head_ends, tail, head_end, @numbers.size)
+  proof head_ends_are_kept(before, @numbers, closed, tail, old @head_ends, @head_ends, @newest_end)
 }
 
-// A stretch that runs to the end of the list.
-data Stretch { start: Size, head_end: Size, tail_start: Size }
+// A tail's first number would close the same stretch again. Its others would close shorter ones,
+// which have only one copy of the last number, so their heads end where the tail does.
+fn store_head_ends(edit head_ends: [Size], tail: [Size], head_end: Size, tail_end: Size) {
+  proved require tail.size > 0 and every number in tail { number < head_ends.size }
+  claim are_replaced(old head_ends, head_ends, tail, head_end, tail_end)
+  claim cost.steps() <= tail.size
 
-// Whether the stretch is as long as it can be with its numbers, and its head and tail are right.
-// Its head ends before the last number, and its tail has only one copy of that.
-spec fn is_last_stretch(stretch: Stretch, numbers: [Size]) -> Bool {
-  start = stretch.start
-  start < stretch.head_end < numbers.size
-    and (start == 0 or not numbers[start..].has(numbers[start - 1]))
-    and is_head_end(numbers[start..], stretch.head_end - start)
-    and is_tail_start(numbers[start..], stretch.tail_start - start)
-    and not numbers[stretch.tail_start..numbers.size - 1].has(numbers[numbers.size - 1])
+  for at, number in tail {
+    invariant every other, end in head_ends {
+      end == if tail[..at].has(other) { tail_end } else { (old head_ends)[other] }
+    }
+
+    head_ends[number] = tail_end
+  }
+
+  head_ends[tail[0]] = head_end
 }
 
-// Finds the longest stretch that has only the numbers that appeared since the previous copy of the
-// last one. There has to be such a copy.
-fn last_stretch(numbers: [Size], edit is_in_stretch: [Bool]) -> Stretch {
+// Finds the shortest end of the list that has every number since the previous copy of the last one.
+fn find_tail_start(numbers: [Size], edit is_in_stretch: [Bool]) -> Size {
   proved require numbers.size > 0 and numbers[..numbers.size - 1].has(numbers[numbers.size - 1])
   proved require every number in numbers { number < is_in_stretch.size }
   proved require every flag in is_in_stretch { not flag }
-  claim is_last_stretch(result, numbers)
+  spec between = age(numbers[..numbers.size - 1], numbers[numbers.size - 1])
+  spec after_copy = numbers.size - 1 - between
+  claim is_tail_start(numbers[after_copy..], result - after_copy)
   claim every flag in is_in_stretch { not flag }
+  claim cost.steps() <= 2 * between + 1
 
-  var start = numbers.size - 1, tail_start = start, different = 1
+  var start = numbers.size - 1, tail_start = start
   last = numbers[start]
   is_in_stretch[last] = true
   while numbers[start - 1] != last {
-    invariant 0 < start <= tail_start < numbers.size
-    invariant numbers[..start].has(last) and not numbers[start..numbers.size - 1].has(last)
-    invariant every number, flag in is_in_stretch { flag == numbers[start..].has(number) }
-    invariant different == is_in_stretch.count(flag => flag)
-    invariant is_tail_start(numbers[start..], tail_start - start)
-
-    start -= 1
-    if not replace(edit is_in_stretch[numbers[start]], true) {
-      different += 1
-      tail_start = start
-    }
-  }
-
-  while start > 0 and is_in_stretch[numbers[start - 1]] {
-    invariant 0 <= start <= tail_start
-    invariant numbers[max(start - 1, 0)..numbers.size - 1].has(last)
+    invariant 0 < after_copy <= start <= tail_start < numbers.size
     invariant every number, flag in is_in_stretch { flag == numbers[start..].has(number) }
     invariant is_tail_start(numbers[start..], tail_start - start)
+    invariant cost.steps() <= numbers.size - 1 - start
 
     start -= 1
+    if not replace(edit is_in_stretch[numbers[start]], true) { tail_start = start }
   }
 
-  // The head ends where the last flag is cleared.
-  var head_end = start
-  while different > 0 {
-    invariant start <= head_end < numbers.size
-    invariant every number, flag in is_in_stretch {
-      flag == (numbers[start..].has(number) and not numbers[start..head_end].has(number))
-    }
-
-    invariant different == is_in_stretch.count(flag => flag)
-    invariant different > 0 or is_head_end(numbers[start..], head_end - start)
-
-    if replace(edit is_in_stretch[numbers[head_end]], false) { different -= 1 }
-    head_end += 1
-  }
-
-  Stretch { start, head_end, tail_start }
+  prove start == after_copy
+  for number in numbers[tail_start..] { is_in_stretch[number] = false }
+  tail_start
 }
 
 // Returns how many numbers end the head and also start the tail. A tail has only one copy of its
 // first number, so there's only one place where they could overlap.
 fn overlap(head: [Size], tail: [Size]) -> Size {
-  proved require tail.size > 0 and head.has(tail[0]) and not tail[1..].has(tail[0])
+  proved require tail.size > 0 and not tail[1..].has(tail[0])
   claim result <= tail.size and joined(head, tail) == head + tail[result..]
+  claim cost.steps() <= 2 * tail.size
 
-  at = head.find_last_where(number => number == tail[0]) else never
-  proof only_one_overlap(head, tail, at)
-  if tail.first_items(head.size - at) == head[at..] { head.size - at } else { 0 }
+  end = head.last_items(tail.size)
+  proof only_the_end_overlaps(head, tail, head.size - end.size)
+  at = end.find_last_where(number => number == tail[0]) else {
+    proof no_overlap(end, tail)
+    return 0
+  }
+
+  proof only_one_overlap(head, tail, head.size - end.size + at)
+  prove head[head.size - end.size + at..] == end[at..]
+  if tail.first_items(end.size - at) == end[at..] { end.size - at } else { 0 }
+}
+
+// Does what `remove_range` does. The prover counts that as a pass over the whole list.
+fn cut_out(edit list: List<Size>, from: Size, to: Size) {
+  proved require from <= to <= list.size
+  claim list == (old list)[..from] + (old list)[to..]
+  claim cost.steps() <= old list.size - to
+
+  list.copy_items(to, from, list.size - to)
+  list.truncate(list.size - (to - from))
 }

@@ -3,20 +3,23 @@
 part of fold
 
 // When a letter is added to a folded word, only the stretch that it closes can shrink.
-proof fn only_the_stretch_shrinks(word: [Size], found: Stretch) {
-  require is_last_stretch(found, word), is_folded(word[..word.size - 1])
+proof fn only_the_stretch_shrinks(earlier: [Size], letter: Size, found: Stretch) {
+  spec word = earlier + [letter]
+
+  require is_last_stretch(found, word), is_folded(earlier)
 
   spec head = word[found.start..found.head_end]
   spec tail = word[found.tail_start..]
   claim plain_fold(word) == word[..found.start] + joined(head, tail)
+  claim plain_fold(word) == joined(word[..found.head_end], tail)
+  claim if found.head_end > found.tail_start { is_folded(word) }
 
   before = word[..found.start]
   stretch = word[found.start..]
-  earlier = word[..word.size - 1]
   stretch_is_folded(earlier, found.start, found.head_end)
   stretch_is_folded(earlier, found.tail_start, earlier.size)
-  new_letter_stays(earlier[found.tail_start..], word[earlier.size])
-  prove tail == earlier[found.tail_start..] + [word[earlier.size]]
+  new_letter_stays(earlier[found.tail_start..], letter)
+  prove tail == earlier[found.tail_start..] + [letter]
   ends_stay(stretch, head.size, found.tail_start - found.start)
   folded = plain_fold(stretch)
   prove folded == joined(head, tail)
@@ -28,6 +31,11 @@ proof fn only_the_stretch_shrinks(word: [Size], found: Stretch) {
   stays_folded(before, head, folded[head.size..])
   fold_a_stretch(before, stretch, [])
   prove before + stretch == word
+  prove word[..found.head_end][found.start..] == head
+  only_the_end_overlaps(word[..found.head_end], tail, found.start)
+  if found.head_end > found.tail_start {
+    only_one_overlap(head, tail, found.tail_start - found.start)
+  }
 }
 
 // Two folded words that share a middle make a folded word, if the first has a letter just before
@@ -102,4 +110,17 @@ proof fn no_overlap(head: [Size], tail: [Size]) {
   claim joined(head, tail) == head + tail
 
   if not head.is_empty() { no_overlap(head[1..], tail) }
+}
+
+// An overlap can't be longer than the tail, or have a letter that the tail lacks.
+proof fn only_the_end_overlaps(head: [Size], tail: [Size], from: Int) {
+  require 0 <= from <= head.size
+  require from == 0 or head.size - from >= tail.size or not tail.has(head[from - 1])
+  claim joined(head, tail) == head[..from] + joined(head[from..], tail)
+  decreases from
+
+  if from > 0 {
+    prove not head.is_prefix_of(tail)
+    only_the_end_overlaps(head[1..], tail, from - 1)
+  }
 }

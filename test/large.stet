@@ -49,12 +49,12 @@ fn main() {
   different = analyze(List.filled_by(million, at => at))
   check("different frames are all kept", different.key_frames.size == million + 1)
 
-  // Each turn of this cycle closes a stretch that has all of the half million frames below it.
+  // Each turn of this cycle closes a stretch that reaches through the lower half of `below`.
   below = unfoldable(19)
   once = analyze(List.filled_by(19, at => at) + below)
   often = analyze(List.filled_by(19 * 25_000, at => at % 19) + below)
   check("a cycle above a long chain of the same frames folds", often.key == once.key)
-  check("the chain below that cycle is kept", often.key_frames.size > below.size)
+  check("only `main`, one turn and that half stay", often.key_frames.size == 20 + below.size / 2)
 
   // Folding is slowest when many different frames come back.
   twice = analyze(List.filled_by(20_000, at => at % 10_000))
