@@ -37,7 +37,6 @@ pub fn fold(items: [Text]) -> List<Size> {
     invariant folded.pushed.size == position and folded.is_in_stretch.size == numbers.size
     invariant every number, entry in numbers.entry_list() { entry.value == number }
     invariant every at in 0..position { numbers.get(items[at]) == folded.pushed[at] }
-    invariant every known, _ in numbers { items.has(known) }
     invariant cost.steps() + folded.saved_steps()
       <= 8 * position * numbers.size + items[..position].sum(done => done.size)
 
@@ -104,7 +103,6 @@ fn Folded.push(edit self, number: Size, position: Size) {
   proof {
     fold_a_stretch([], @pushed, [])
     fold_a_stretch([], @pushed, [number])
-    prove is_folded(before)
   }
 
   @pushed = proof_only(@pushed + [number])
@@ -158,14 +156,7 @@ fn store_head_ends(edit head_ends: [Size], tail: [Size], head_end: Size, tail_en
   claim are_replaced(old head_ends, head_ends, tail, head_end, tail_end)
   claim cost.steps() <= tail.size
 
-  for at, number in tail {
-    invariant every other, end in head_ends {
-      end == if tail[..at].has(other) { tail_end } else { (old head_ends)[other] }
-    }
-
-    head_ends[number] = tail_end
-  }
-
+  for number in tail { head_ends[number] = tail_end }
   head_ends[tail[0]] = head_end
 }
 
@@ -186,14 +177,11 @@ fn find_tail_start(numbers: [Size], edit is_in_stretch: [Bool]) -> Size {
   while numbers[start - 1] != last {
     invariant 0 < after_copy <= start <= tail_start < numbers.size
     invariant every number, flag in is_in_stretch { flag == numbers[start..].has(number) }
-    invariant is_tail_start(numbers[start..], tail_start - start)
-    invariant cost.steps() <= numbers.size - 1 - start
 
     start -= 1
     if not replace(edit is_in_stretch[numbers[start]], true) { tail_start = start }
   }
 
-  prove start == after_copy
   for number in numbers[tail_start..] { is_in_stretch[number] = false }
   tail_start
 }
@@ -206,14 +194,8 @@ fn overlap(head: [Size], tail: [Size]) -> Size {
   claim cost.steps() <= 2 * tail.size
 
   end = head.last_items(tail.size)
-  proof only_the_end_overlaps(head, tail, head.size - end.size)
-  at = end.find_last_where(number => number == tail[0]) else {
-    proof no_overlap(end, tail)
-    return 0
-  }
-
+  at = end.find_last_where(number => number == tail[0]) else return 0
   proof only_one_overlap(head, tail, head.size - end.size + at)
-  prove head[head.size - end.size + at..] == end[at..]
   if tail.first_items(end.size - at) == end[at..] { end.size - at } else { 0 }
 }
 

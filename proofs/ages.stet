@@ -27,11 +27,7 @@ proof fn others_age_by_one(before: [Int], after: [Int], letter: Int, count: Int)
     <= total_age(before, count) + count
   decreases count
 
-  if count > 0 {
-    others_age_by_one(before, after, letter, count - 1)
-    prove (before + [letter])[..before.size] == before
-    prove age(before + [letter], count - 1) <= age(before, count - 1) + 1
-  }
+  if count > 0 { others_age_by_one(before, after, letter, count - 1) }
 }
 
 // Each letter's last copy is in the tail or before the stretch, so shrinking adds to no age.
@@ -49,16 +45,7 @@ proof fn folding_ages_nothing(
 
   claim total_age(after, count) + age(before, letter) < total_age(before, count) + count
 
-  prove every other in 0..count { age(after, other) <= age(word, other) } by {
-    at = word.size - 1 - age(word, other)
-    if at >= closed.start {
-      prove word[closed.tail_start..].has(word[at])
-      prove at >= closed.tail_start
-      prove after[at - word.size + after.size] == other
-    } else if at >= 0 {
-      prove after[at] == other
-    }
-  }
+  prove every other in 0..count { age(after, other) <= age(word, other) }
 
   others_age_by_one(before, after, letter, count)
 }

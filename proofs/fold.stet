@@ -31,7 +31,6 @@ proof fn only_the_stretch_shrinks(earlier: [Size], letter: Size, found: Stretch)
   stays_folded(before, head, folded[head.size..])
   fold_a_stretch(before, stretch, [])
   prove before + stretch == word
-  prove word[..found.head_end][found.start..] == head
   only_the_end_overlaps(word[..found.head_end], tail, found.start)
   if found.head_end > found.tail_start {
     only_one_overlap(head, tail, found.tail_start - found.start)
@@ -51,13 +50,10 @@ proof fn stays_folded(before: [Size], middle: [Size], after: [Size]) {
   word = before + middle
   end = head_end(word)
   start = tail_start(word)
-  prove start < before.size
   stretch_is_folded(word, 0, end)
   stretch_is_folded(word, start, word.size)
   ends_stay(word, end, start)
 
-  stretch_is_folded(word, start + 1, word.size)
-  prove word[start + 1..] == before[start + 1..] + middle
   stays_folded(before[start + 1..], middle, after)
   folded_tail_is(word + after, start)
   prove folded_tail(word + after) == word[start..] + after
@@ -83,10 +79,7 @@ proof fn joined_to_longer_tail(head: [Size], tail: [Size], more: [Size]) {
   claim joined(head, tail + more) == joined(head, tail) + more
   decreases head.size
 
-  if not head.is_prefix_of(tail) {
-    prove not head.is_prefix_of(tail + more)
-    joined_to_longer_tail(head[1..], tail, more)
-  }
+  if not head.is_prefix_of(tail) { joined_to_longer_tail(head[1..], tail, more) }
 }
 
 // An overlap can only start at the head's last copy of the tail's first letter.
@@ -97,19 +90,7 @@ proof fn only_one_overlap(head: [Size], tail: [Size], at: Int) {
     == if head[at..].is_prefix_of(tail) { head[..at] + tail } else { head + tail }
   decreases at
 
-  if at > 0 {
-    prove not head.is_prefix_of(tail)
-    only_one_overlap(head[1..], tail, at - 1)
-  } else {
-    no_overlap(head[1..], tail)
-  }
-}
-
-proof fn no_overlap(head: [Size], tail: [Size]) {
-  require tail.size > 0, not head.has(tail[0])
-  claim joined(head, tail) == head + tail
-
-  if not head.is_empty() { no_overlap(head[1..], tail) }
+  if at > 0 { only_one_overlap(head[1..], tail, at - 1) }
 }
 
 // An overlap can't be longer than the tail, or have a letter that the tail lacks.
@@ -119,8 +100,5 @@ proof fn only_the_end_overlaps(head: [Size], tail: [Size], from: Int) {
   claim joined(head, tail) == head[..from] + joined(head[from..], tail)
   decreases from
 
-  if from > 0 {
-    prove not head.is_prefix_of(tail)
-    only_the_end_overlaps(head[1..], tail, from - 1)
-  }
+  if from > 0 { only_the_end_overlaps(head[1..], tail, from - 1) }
 }

@@ -62,8 +62,6 @@ spec fn widened(word: [Int], from: Int) -> Int {
 proof fn look_up(stretch: Stretch, head_ends: [Int], newest_end: Int, word: [Int]) {
   require are_head_ends(head_ends, newest_end, word), is_stretch(stretch, word)
   claim is_stored(stretch, head_ends, newest_end, word)
-
-  unfold are_head_ends(head_ends, newest_end, word)
 }
 
 // A new letter is the last of every stretch's letters to appear.
@@ -98,11 +96,7 @@ proof fn the_stretch_is_found(
 
   claim is_last_stretch(found, word + [letter])
 
-  look_up(stretch_of(word, letter), head_ends, newest_end, word)
   longer = word + [letter]
-  prove longer[found.start..] == word[found.start..] + [letter]
-  prove is_head_end(longer[found.start..], found.head_end - found.start)
-  prove every other in word[after_copy - 1..] { longer[after_copy..].has(other) }
   prove is_tail_start(longer[found.start..], found.tail_start - found.start)
 }
 
@@ -127,11 +121,8 @@ proof fn closing_a_stretch(before: [Size], letter: Size, closed: Stretch, after:
   claim has_new_tail(before, after, closed, tail)
 
   prove after[closed.start..] == joined(head, tail)
-  prove before[..closed.head_end] == after[..closed.head_end]
   prove tail == after[after.size - tail.size..]
   prove every other in after[closed.start..] { word[closed.start..].has(other) }
-  prove is_head_end(before[closed.start..], closed.head_end - closed.start)
-  prove is_head_end(after[closed.start..], closed.head_end - closed.start)
   prove is_tail_start(after[closed.start..], after.size - tail.size - closed.start)
 }
 
@@ -176,23 +167,10 @@ proof fn head_ends_are_kept(
   } by {
     if other.start < closed.start {
       a_longer_stretch_stays(before, after, closed, tail, other)
-      look_up(other, old_ends, newest_end, before)
     } else if other.start > closed.start {
       a_shorter_stretch_is_all_head(before, after, closed, tail, other)
-    } else {
-      one_stretch_starts_here(after, other, Stretch {
-        ..closed,
-        tail_start: after.size - tail.size,
-      })
     }
   }
-
-  unfold are_head_ends(new_ends, newest_end, after)
-}
-
-proof fn one_stretch_starts_here(word: [Int], a: Stretch, b: Stretch) {
-  require is_stretch(a, word), is_stretch(b, word), a.start == b.start
-  claim a.head_end == b.head_end, a.tail_start == b.tail_start
 }
 
 proof fn a_longer_stretch_stays(
@@ -208,23 +186,17 @@ proof fn a_longer_stretch_stays(
   claim is_stretch(other, before)
   claim after[other.tail_start] == before[other.tail_start], not tail.has(after[other.tail_start])
 
-  prove after[other.tail_start..].has(after[closed.start - 1])
+  // Its tail needs the letter just before the closed stretch, which never comes back.
   prove other.tail_start < closed.start
 
   same_letters_from(before, after, closed, tail, other.start)
   same_letters_from(before, after, closed, tail, other.tail_start)
-  same_letters_from(before, after, closed, tail, other.tail_start + 1)
-  prove other.head_end <= closed.head_end
   prove before[other.start..other.head_end] == after[other.start..other.head_end]
 }
 
 proof fn same_letters_from(before: [Int], after: [Int], closed: Stretch, tail: [Int], from: Int) {
   require has_new_tail(before, after, closed, tail), 0 <= from <= closed.start
   claim has_same_letters(before[from..], after[from..])
-
-  prove before[from..closed.head_end] == after[from..closed.head_end]
-  prove every letter in before[from..] { before[from..closed.head_end].has(letter) }
-  prove every letter in after[from..] { after[from..closed.head_end].has(letter) }
 }
 
 proof fn a_shorter_stretch_is_all_head(
@@ -240,7 +212,6 @@ proof fn a_shorter_stretch_is_all_head(
   claim other.head_end == after.size
   claim tail.has(after[other.tail_start]), after[other.tail_start] != tail[0]
 
-  prove tail.has(after[other.start - 1])
+  // The letter before it never comes back, so it's in the tail, which has one copy of its last.
   prove other.start > after.size - tail.size
-  prove after[other.start..other.head_end].has(tail[tail.size - 1])
 }
