@@ -34,7 +34,7 @@ pub data Report {
   key: Text,
   // Whether no frame remains, so that the key is made from the whole chain and there's no culprit.
   is_fallback: Bool,
-  // The frames that the key is made from, in order. It has the lowest copy of a repeated stretch.
+  // The frames that the key is made from, in order. It has the lowest copy of each of them.
   key_frames: List<Size>,
   // The lowest owned frame that remains, or else the lowest frame that remains.
   culprit: Size?,

@@ -58,6 +58,10 @@ test "a report lists the frames in its key" {
   expect report.key_frames == [2, 6, 7, 8] and not report.is_fallback
 }
 
+test "a cycle that ends partway has each frame's lowest copy listed, but not its whole last turn" {
+  expect report_on("main a b c a b c a").key_frames == [0, 1, 5, 6, 7]
+}
+
 test "rules see the noise fields that the key leaves out" {
   var chain = calls("a b c")
   for at in 0..3 { chain[at]["line"] = "{at}" }
