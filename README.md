@@ -70,9 +70,10 @@ the frame that it matches. If all of yours are, the depth of a recursion never c
 Others can leave different frames at different depths: a rule that ignores `w` just below `main`
 leaves `main x` of `main w x`, but `main w x` of `main w w x`.
 
-A million frames take about a second with ten rules, if no recursive stretch has more than a few
-hundred different frames. At worst the time grows with the square of the chain's length: 50,000
-different frames that all come back take 3.5 seconds. Limit the length of a chain from a stranger.
+At worst, the time grows with the chain's length times the number of different frames in it. With
+ten rules, a million frames take about a second if only a few hundred are different. But 50,000
+different frames that all come back once take 2.3 seconds, and twice as many take four times as
+long. Limit the length of a chain from a stranger.
 
 ## What's proved and what's tested
 Proved of every call of `analyze`, by the claims in blame.stet:
@@ -98,14 +99,18 @@ Proved of any two calls with the same noise fields, in proved.stet:
 - If no rule tests a noise field, chains that differ only in noise get the same marks and key. A
   frame that has nothing but noise fields is the exception, since they then stay in the key.
 
+Proved of folding, in fold.stet:
+- It takes at most 8 steps per frame for each different frame, plus one for each byte of the frames.
+  That's by Stet's model of steps, in which looking up a key in a map costs only the key's size.
+
 The proofs rely on what Stet's libraries claim, and those tie the hash to the SHA-256 standard for
 under 2^60 bytes. The lemmas are in proofs/, and a reader can skip them.
 
 Only tested:
-- What `*`, `?` and `\` match in a pattern.
+- What `*`, `?` and `\` match in a pattern. Short patterns are all compared with a plain model.
 - Under rules that aren't local, five identical copies of a stretch get the same key as any more.
 - `key_frames` has the lowest copy of each frame, and not just an agreeing one.
 - Stored keys stay valid. The proofs would follow a change to both the hashed text and its
   definition, so fixed samples of that text and of keys guard it.
-- Chains of a million frames finish. No limit on time or memory is proved, and the times above were
-  measured by hand.
+- Several chains of a million frames each finish within 30 seconds. No limit is proved on memory, or
+  on the work of matching rules and hashing, and the times above were measured by hand.
