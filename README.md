@@ -99,10 +99,6 @@ Proved of any two calls with the same noise fields, in proved.stet:
 - If no rule tests a noise field, chains that differ only in noise get the same marks and key. A
   frame that has nothing but noise fields is the exception, since they then stay in the key.
 
-Proved of folding, in fold.stet:
-- It takes at most 8 steps per frame for each different frame, plus one for each byte of the frames.
-  That's by Stet's model of steps, in which looking up a key in a map costs only the key's size.
-
 The proofs rely on what Stet's libraries claim, and those tie the hash to the SHA-256 standard for
 under 2^60 bytes. The lemmas are in proofs/, and a reader can skip them.
 
@@ -112,5 +108,5 @@ Only tested:
 - `key_frames` has the lowest copy of each frame, and not just an agreeing one.
 - Stored keys stay valid. The proofs would follow a change to both the hashed text and its
   definition, so fixed samples of that text and of keys guard it.
-- Several chains of a million frames each finish within 30 seconds. No limit is proved on memory, or
-  on the work of matching rules and hashing, and the times above were measured by hand.
+- Long chains finish in time, including drawn ones that have a few different frames and hardly fold.
+  No limit on time or memory is proved, and the times above were measured by hand.

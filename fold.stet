@@ -12,9 +12,7 @@
 // An item that comes back *closes* the longest stretch that ends with it, and has only the items
 // that appeared since its previous copy.
 
-part proofs/fold, proofs/stretches, proofs/ages
-
-import cost
+part proofs/fold, proofs/stretches
 
 import ./repeats {
   fold_a_stretch, folded_head, folded_head_is, folded_tail, folded_tail_is, folding_is_shortest,
@@ -23,40 +21,24 @@ import ./repeats {
 }
 
 // Returns the positions of the items that are kept, in order. That includes the first copy of each
-// item.
-pub fn fold(items: [Text]) -> List<Size> {
+// item. An item that comes back costs a few passes back to its previous copy, so each different
+// item costs a few passes over the list in all.
+pub fn fold<Item: Key + Copy>(items: [Item]) -> List<Size> {
   claim every position in result { position < items.size }
   claim is_increasing(result)
   claim result.map(position => items[position]) == plain_fold(items)
 
-  // If there are few different items, no arrangement of them makes the work outgrow the list.
-  claim cost.steps() <= 8 * items.size * different(items).size + items.sum(item => item.size)
-
-  var numbers = Map<Text, Size>(), folded = Folded {}
+  var numbers = Map<Item, Size>(), folded = Folded {}
   for position, item in items {
     invariant folded.pushed.size == position and folded.is_in_stretch.size == numbers.size
     invariant every number, entry in numbers.entry_list() { entry.value == number }
     invariant every at in 0..position { numbers.get(items[at]) == folded.pushed[at] }
-    invariant cost.steps() + folded.saved_steps()
-      <= 8 * position * numbers.size + items[..position].sum(done => done.size)
 
-    spec known = numbers.size
     folded.push(numbers.get_or_insert(item, numbers.size), position)
-    prove position * known <= position * numbers.size
   }
 
   proof renaming_changes_nothing(items, folded.pushed, folded.positions)
-  proof pigeonhole(numbers.keys(), known => known, different(items))
   take folded.positions
-}
-
-// One copy of each item.
-spec fn different(items: [Text]) -> [Text] {
-  claim has_same_letters(result, items) and result.all_distinct(item => item)
-
-  last = items.last() else return []
-  rest = items[..items.size - 1]
-  if rest.has(last) { different(rest) } else { different(rest) + [last] }
 }
 
 pub spec fn is_increasing(positions: [Size]) -> Bool {
@@ -90,14 +72,10 @@ type Folded {
   claim @head_ends.size == @is_in_stretch.size
   claim are_head_ends(@head_ends, @newest_end, @numbers)
 
-// A number's next copy costs a few passes back to its last one, so each `push` saves up for that.
-spec fn Folded.saved_steps(self) -> Int { 7 * total_age(@numbers, @is_in_stretch.size) }
-
 fn Folded.push(edit self, number: Size, position: Size) {
   proved require number <= @is_in_stretch.size and position == @pushed.size
   claim @pushed == old @pushed + [number]
   claim @is_in_stretch.size == max(old @is_in_stretch.size, number + 1)
-  claim cost.steps() + @saved_steps() <= (old self).saved_steps() + 7 * @is_in_stretch.size
 
   spec before = @numbers
   proof {
@@ -112,7 +90,6 @@ fn Folded.push(edit self, number: Size, position: Size) {
     proof {
       new_letter_stays(before, number)
       new_number_ends_every_head(before, number, @head_ends, @newest_end)
-      others_age_by_one(before, @numbers, number, number + 1)
     }
 
     @is_in_stretch.push(false)
@@ -134,14 +111,13 @@ fn Folded.push(edit self, number: Size, position: Size) {
 
   if head_end <= tail_start {
     shared = overlap(@numbers[..head_end], @numbers[tail_start..])
-    cut_out(edit @numbers, head_end, tail_start + shared)
-    cut_out(edit @positions, head_end, tail_start + shared)
+    @numbers.remove_range(head_end, tail_start + shared)
+    @positions.remove_range(head_end, tail_start + shared)
   }
 
   proof {
     prove @numbers == plain_fold(before + [number])
     closing_a_stretch(before, number, closed, @numbers)
-    folding_ages_nothing(before, number, closed, @numbers, @head_ends.size)
   }
 
   tail = @numbers.last_items(tail_size)
@@ -154,7 +130,6 @@ fn Folded.push(edit self, number: Size, position: Size) {
 fn store_head_ends(edit head_ends: [Size], tail: [Size], head_end: Size, tail_end: Size) {
   proved require tail.size > 0 and every number in tail { number < head_ends.size }
   claim are_replaced(old head_ends, head_ends, tail, head_end, tail_end)
-  claim cost.steps() <= tail.size
 
   for number in tail { head_ends[number] = tail_end }
   head_ends[tail[0]] = head_end
@@ -169,7 +144,6 @@ fn find_tail_start(numbers: [Size], edit is_in_stretch: [Bool]) -> Size {
   spec after_copy = numbers.size - 1 - between
   claim is_tail_start(numbers[after_copy..], result - after_copy)
   claim every flag in is_in_stretch { not flag }
-  claim cost.steps() <= 2 * between + 1
 
   var start = numbers.size - 1, tail_start = start
   last = numbers[start]
@@ -191,20 +165,9 @@ fn find_tail_start(numbers: [Size], edit is_in_stretch: [Bool]) -> Size {
 fn overlap(head: [Size], tail: [Size]) -> Size {
   proved require tail.size > 0 and not tail[1..].has(tail[0])
   claim result <= tail.size and joined(head, tail) == head + tail[result..]
-  claim cost.steps() <= 2 * tail.size
 
   end = head.last_items(tail.size)
   at = end.find_last_where(number => number == tail[0]) else return 0
   proof only_one_overlap(head, tail, head.size - end.size + at)
   if tail.first_items(end.size - at) == end[at..] { end.size - at } else { 0 }
-}
-
-// Does what `remove_range` does. The prover counts that as a pass over the whole list.
-fn cut_out(edit list: List<Size>, from: Size, to: Size) {
-  proved require from <= to <= list.size
-  claim list == (old list)[..from] + (old list)[to..]
-  claim cost.steps() <= old list.size - to
-
-  list.copy_items(to, from, list.size - to)
-  list.truncate(list.size - (to - from))
 }

@@ -2,9 +2,7 @@ import random
 
 import ./repeats { plain_fold }
 
-fn kept_of(word: [u8]) -> List<Size> { fold(word.map(letter => "{letter}")) }
-
-fn shortest(word: [u8]) -> List<u8> { kept_of(word).map(position => word[position]) }
+fn shortest(word: [u8]) -> List<u8> { fold(word).map(position => word[position]) }
 
 fn folded(word: Str) -> Text { shortest(word).utf8_lossy() }
 
@@ -24,7 +22,7 @@ test folded {
   "abcbabc"        => "abc"
 }
 
-expect kept_of("mababz".bytes) == [0, 1, 2, 5]
+expect fold("mababz".bytes) == [0, 1, 2, 5]
 
 // With few letters, stretches often share them.
 type Letter = u8 where it < 5
@@ -69,7 +67,7 @@ test "it agrees with the plain definition on every word of seven letters from fo
 }
 
 test "what's kept is in order, and has the first copy of each item" (word: List<Letter>) {
-  kept = kept_of(word)
+  kept = fold(word)
   for at in 1..kept.size { expect kept[at - 1] < kept[at] }
   for letter in word { expect word.find(letter) is some(first) and kept.has(first) }
 }

@@ -36,6 +36,15 @@ spec fn is_stored(stretch: Stretch, head_ends: [Int], newest_end: Int, word: [In
     and stretch.head_end == max(end, newest_end)
 }
 
+// How many letters follow the last copy of this one.
+spec fn age(word: [Int], letter: Int) -> Int {
+  claim 0 <= result <= word.size and not word[word.size - result..].has(letter)
+  claim result == word.size or word[word.size - 1 - result] == letter
+
+  last = word.last() else return 0
+  if last == letter { 0 } else { 1 + age(word[..word.size - 1], letter) }
+}
+
 // The stretch that another copy of this letter would close.
 spec fn stretch_of(word: [Int], letter: Int) -> Stretch {
   opaque
