@@ -115,10 +115,7 @@ fn Folded.push(edit self, number: Size, position: Size) {
     @positions.remove_range(head_end, tail_start + shared)
   }
 
-  proof {
-    prove @numbers == plain_fold(before + [number])
-    closing_a_stretch(before, number, closed, @numbers)
-  }
+  proof closing_a_stretch(before, number, closed, @numbers)
 
   tail = @numbers.last_items(tail_size)
   store_head_ends(edit @head_ends, tail, head_end, @numbers.size)
@@ -149,7 +146,6 @@ fn find_tail_start(numbers: [Size], edit is_in_stretch: [Bool]) -> Size {
   last = numbers[start]
   is_in_stretch[last] = true
   while numbers[start - 1] != last {
-    invariant 0 < after_copy <= start <= tail_start < numbers.size
     invariant every number, flag in is_in_stretch { flag == numbers[start..].has(number) }
 
     start -= 1

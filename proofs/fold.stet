@@ -30,7 +30,6 @@ proof fn only_the_stretch_shrinks(earlier: [Size], letter: Size, found: Stretch)
   prove head + folded[head.size..] == folded
   stays_folded(before, head, folded[head.size..])
   fold_a_stretch(before, stretch, [])
-  prove before + stretch == word
   only_the_end_overlaps(word[..found.head_end], tail, found.start)
   if found.head_end > found.tail_start {
     only_one_overlap(head, tail, found.tail_start - found.start)

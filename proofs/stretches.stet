@@ -131,8 +131,6 @@ proof fn closing_a_stretch(before: [Size], letter: Size, closed: Stretch, after:
 
   prove after[closed.start..] == joined(head, tail)
   prove tail == after[after.size - tail.size..]
-  prove every other in after[closed.start..] { word[closed.start..].has(other) }
-  prove is_tail_start(after[closed.start..], after.size - tail.size - closed.start)
 }
 
 // Whether the tail's letters have their new head ends, and the other letters have their old ones.
@@ -177,6 +175,7 @@ proof fn head_ends_are_kept(
     if other.start < closed.start {
       a_longer_stretch_stays(before, after, closed, tail, other)
     } else if other.start > closed.start {
+      // This is why the tail's other letters get the end of the word.
       a_shorter_stretch_is_all_head(before, after, closed, tail, other)
     }
   }
@@ -198,7 +197,6 @@ proof fn a_longer_stretch_stays(
   // Its tail needs the letter just before the closed stretch, which never comes back.
   prove other.tail_start < closed.start
 
-  same_letters_from(before, after, closed, tail, other.start)
   same_letters_from(before, after, closed, tail, other.tail_start)
   prove before[other.start..other.head_end] == after[other.start..other.head_end]
 }
