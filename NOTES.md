@@ -1,34 +1,38 @@
 # Notes
 
 ## Open questions about the spec
-- **What does a boundary do?** The spec only names the mark. Here, the boundary nearest the error
-  ends the relevant part of the chain: it and everything above it are left out of the key, and
-  aren't blamed. That holds even if nothing remains below it, since blaming `main` for every error
-  inside a framework would lump them together. Such a chain gets the fallback key. With `|` as a
-  boundary, `mine | lib` therefore blames `lib`, and shares a key with `other | lib`. The
-  alternative is to blame an owned frame above the boundary when there's none below it.
-- **Which way is "above"?** Here, a chain is listed from the outermost frame down to the one where
-  the error arose, so a frame's callers are above it.
-- **Which frame is the culprit?** Here, it's the remaining owned frame that's nearest the error. If
-  none is owned, it's the remaining frame that's nearest the error.
-- **When do two frames "agree"?** Here, when they have the same fields, apart from those that the
-  user names as noise, such as a line number.
-- **Should rules see a chain before or after its repeats are folded?** Here it's before, in the
-  order that the spec lists them. So some rules can tell depths of recursion apart (rule 1).
-  Folding first would end that, but a rule's neighbors wouldn't always be the ones in the chain.
-- **Is part of a turn of a cycle a repeat?** Here it isn't, so stack overflows that stop at
-  different points of the cycle `a b c` land in three groups. Dropping the unfinished turn would
-  make that one, but would also merge separate errors in `a` and in `c`, and change stored keys.
-- **Should a fallback key leave out any plumbing?** Here, it has the ignored frames and the
-  boundaries, so one more ignored frame can change it. Leaving some out would split fewer groups,
-  but could lump together unrelated chains, which may have nothing else to tell them apart.
-- **Should a very long chain be refused or cut?** Here, none is, and one in which tens of thousands
-  of different frames come back takes seconds or more. A limit would need a failure for callers to
-  handle, or else keys that ignore part of a chain.
-- **Which rule "last affected" a frame that a boundary cuts off?** Here, it's still the last rule
-  that marked that frame, if any did. The report names the boundary separately.
+- **Is it still a cycle (rule 10) if its turns are marked differently?** A local rule can test a
+  noise field, and so ignore a frame in one turn and not in the next. The core then depends on which
+  turns are in the middle. Here, rule 10 only covers turns that are marked alike, as they are if
+  they're identical or no rule tests noise. The alternative is to mark all copies of a frame alike,
+  but an overflow's marks have to be those of `analyze`.
+
+## Decided by the owner
+The owner has accepted these nine answers, and rule 1 as it's worded. They describe `analyze`, and
+also `analyze_overflow` except where the rules for a loop say otherwise.
+- **A boundary** that's nearest the error ends the relevant part of the chain. It and everything
+  above it are left out of the key and aren't blamed, even if nothing remains below it. So with `|`
+  as a boundary, `mine | lib` blames `lib`, and shares a key with `other | lib`.
+- **"Above"** means a frame's callers. A chain is listed from the outermost frame down to the one
+  where the error arose.
+- **The culprit** is the remaining owned frame that's nearest the error. If none is owned, it's the
+  remaining frame that's nearest the error.
+- **Two frames agree** when they have the same fields, apart from those that the user names as
+  noise, such as a line number.
+- **Rules see a chain before its repeats are folded,** so some can tell depths of recursion apart.
+- **Part of a turn of a cycle isn't a repeat.** So `analyze` gives three keys to chains that stop at
+  different points of the cycle `a b c`.
+- **A fallback key leaves out no plumbing.** It has the ignored frames and the boundaries, so one
+  more ignored frame can change it.
+- **No chain is refused or cut for its length,** though one in which tens of thousands of different
+  frames come back takes seconds or more.
+- **The rule that "last affected" a frame that a boundary cuts off** is still the last rule that
+  marked that frame, if any did. The report names the boundary separately.
 
 ## Rules that must always hold
+Rules 1, 2, 4 and 6 bind `analyze`, and `analyze_overflow` where it finds no loop. Where it finds
+one, rules 10 to 13 take their place. Rules 3, 5, 7, 8 and 9 always bind both.
+
 1. Errors land in the same group if their remaining frames agree apart from noise and repeats,
    whatever the rules are. Where no frame remains, their whole chains are compared in that way.
    - A rule is *local* if it tests no neighbor and marks only the frame that it matches. If all my
@@ -45,13 +49,39 @@
 7. A key that I stored still names the same group tomorrow, on any machine.
 8. No chain or rule makes the package panic, which would hide the error that I was handling.
 9. If a chain has few different frames, its time grows only with its length, in any arrangement.
+10. Suppose that my rules are local, each part of an overflow holds a whole turn of a cycle, the
+    middle holds nothing else, and no boundary follows the cycle. Then neither its depth nor where
+    it stopped changes the key or the frame blamed. If it has an owned frame, nor does where it was
+    entered or cut.
+11. Overflows whose keys are made from different sets of frames land in different groups.
+12. An overflow's marks and boundary are those of `analyze`, and with no loop, so is all the rest.
+    - Of n frames, discarded ones included, the *top* is the first n/3, rounded down, the *bottom*
+      is as many at the end, and the *middle* is the rest.
+    - A *loop frame* has a copy in all three parts. There's a loop only if copies of loop frames
+      fill more than half of the middle. I'm told each one's lowest middle copy, in order.
+13. With a loop, a frame is *kept* if it remains and isn't in the bottom, and the *core* is the kept
+    middle copies of loop frames.
+    - If there's a core, its first owned frame is blamed, or else the lowest owned frame that's
+      kept, or else its first frame. The `loop-` key is made from the set of the core's frames and
+      the culprit, and the key frames are the lowest kept copy of each.
+    - Otherwise, if any frame is kept, the key, key frames and culprit are those of `analyze`, as if
+      only the kept frames remained.
+    - Otherwise the report is a flagged fallback with no culprit. The `fallback-loop-` key is made
+      from the set of loop frames, and the key frames are the loop's list.
+    - "First" compares the fields that go into the key, in order of name: names and values in turn,
+      by bytes, with a text or list before a longer one that it starts. Of copies, it's the lowest.
 
 ## Other rules that a user would notice
 - A frame that has nothing but noise fields, such as a bare address, keeps them in the key, since it
   would otherwise agree with every other such frame. Ignore it by a rule to leave it out.
 - Conditions see the chain as it was given, so an ignored frame is still a neighbor. A rule that
   ignores `w` just below `main` leaves `main x` of `main w x`, but `main w x` of `main w w x`.
-- Whether a frame is owned affects blame, and never the key.
+- Whether a frame is owned affects blame. It only affects a `loop-` key, by way of a culprit that
+  isn't one of the core's frames.
+- A `loop-` key doesn't say which of its frames was blamed, so an owned `save` above the loop `x y`
+  shares a key with the loop `save x y`.
+- An overflow in an ignored loop has an ordinary key. So `save` shares a group with its other
+  errors, whichever ignored loop it called.
 - A few chains with no adjacent repeat still fold. `a b c b a b c` is grouped with `a b c`, because
   repeating stretches can turn either one into `a b a b c b a b c`.
 - If copies of a frame are marked differently, the culprit may be a copy that isn't in `key_frames`.
