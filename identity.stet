@@ -53,15 +53,17 @@ pub spec fn written(fields: [Field]) -> [u8] {
 
 spec fn sized(text: [u8]) -> [u8] { signed_decimal(text.size) + ":" + text }
 
-// Writes a frame's fields in order of name. Each name and value follows its size, so no text in a
-// field can pass for the end of a field or a frame.
-pub fn identity(frame: Frame, noise_fields: [Text]) -> Text {
-  claim result == written(key_fields(frame, noise_fields))
+// A frame's `key_fields`, borrowed from it. Frames agree if these are equal, and `<` on these says
+// which of two frames comes first.
+pub type Fields = List<(Str, Str)>
+
+pub fn fields_in_key(frame: Frame, noise_fields: [Text]) -> Fields {
+  claim result == key_fields(frame, noise_fields)
 
   // Without its noise, a frame that has nothing else would look like every other such frame.
   is_all_noise = frame.all((name, _) => noise_fields.has(name))
 
-  var fields = List<(Str, Str)>()
+  var fields: Fields = []
   for name, value in frame {
     invariant every (done, _) in fields { not _rest.has(done) }
     invariant every done, its_value in frame {
@@ -79,6 +81,20 @@ pub fn identity(frame: Frame, noise_fields: [Text]) -> Text {
   fields.sort()
   prove every field in key_fields(frame, noise_fields) { fields.has(field) }
   proof same_members_sorted(fields, key_fields(frame, noise_fields), (a, b) => a < b)
+  fields
+}
+
+pub fn identity(frame: Frame, noise_fields: [Text]) -> Text {
+  claim result == written(key_fields(frame, noise_fields))
+
+  write_fields(fields_in_key(frame, noise_fields))
+}
+
+// Each name and value follows its size, so no text in a field can pass for the end of a field or a
+// frame.
+pub fn write_fields(fields: [(Str, Str)]) -> Text {
+  claim result == written(fields)
+
   var text = ""
   for at, (name, value) in fields {
     invariant text == fields[..at].flat_map(field => sized(field.0) + sized(field.1))
