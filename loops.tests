@@ -1,0 +1,27 @@
+import ./helpers { calls }
+import ./identity { fields_in_key }
+
+fn loop_in(functions: Str) -> List<Size> {
+  chain = calls(functions)
+  frames = chain.map(frame => fields_in_key(frame, []))
+  lowest_copies(frames, find_loop_copies(frames))
+}
+
+test loop_in {
+  ""                   => []
+  "a"                  => []
+  "a a"                => []
+  "a a a"              => [1]
+  "a b a b a b"        => [2, 3]
+  // A third is rounded down, so the middle has what's left over.
+  "a a a a a"          => [3]
+  "a b a b a b a b"    => [4, 5]
+  // A loop frame has to be in the top and in the bottom.
+  "main a a"           => []
+  "a a log"            => []
+  "main a a b a a b a" => [5]
+  // Half of the middle isn't enough.
+  "w a w b w c"        => []
+  "w a w b w c w"      => [4]
+  "w a b w c d w e f"  => []
+}
