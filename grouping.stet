@@ -5,7 +5,7 @@ import codec
 import sha256 { Sha256, sha256_of }
 
 import ./fold { fold, is_increasing }
-import ./identity { Field, a_frame_reads_back, identity, key_fields, written }
+import ./identity { Field, Fields, a_frame_reads_back, identity, key_fields, write_fields, written }
 import ./repeats { direction_changes_nothing, plain_fold, renaming_changes_nothing }
 import ./rules { Frame }
 
@@ -74,6 +74,13 @@ pub fn digest(chain: [Frame], positions: [Size], noise_fields: [Text]) -> Digest
 
   proof codec.hex_digits_match_bytes(hash_of_text(key_text(given)))
   Digest { hex: codec.hex(hash.digest()), frames }
+}
+
+// Hashes a set of frames, in the order of their fields, and returns that in hex.
+pub fn digest_set(frames: Set<Fields>) -> Text {
+  var hash = Sha256.new()
+  for fields in frames.keys().sorted() { hash.add(write_fields(fields)) }
+  codec.hex(hash.digest())
 }
 
 // Folding the frames' texts from the bottom up keeps the frames that a plain folding does.

@@ -1,4 +1,5 @@
 import ./helpers { calls }
+import ./identity { fields_in_key }
 
 fn frame(fields: [(Text, Text)]) -> Frame { Map.of_pairs(fields) }
 
@@ -53,4 +54,15 @@ test "a frame with nothing but noise is told apart by that" {
 
 test "the copies nearest the error are the ones that are kept" {
   expect digest(calls("main a b x a b end"), [0, 1, 2, 4, 5, 6], []).frames == [0, 4, 5, 6]
+}
+
+fn hash_of_set(functions: Str) -> Text {
+  chain = calls(functions)
+  digest_set(Set.of(chain.map(frame => fields_in_key(frame, []))))
+}
+
+// This is what `printf '8:function2:ab;8:function1:b;' | sha256sum` prints.
+test "a set's hash is the same in every version, whatever its frames' order or number" {
+  expect hash_of_set(each("ab b", "b ab", "b b ab b"))
+    == "e6b8abf8e1762eb69b4dab1275d72a9da74871972767cffd17838a16ee370421"
 }
