@@ -13,10 +13,12 @@ import codec
 
 import ./culprit {
   is_lowest_boundary, is_right_culprit, keyed_positions, lowest_boundary, pick_culprit,
-  remaining_frames, remains,
+  pick_loop_culprit, remaining_among, remaining_frames, remains,
 }
 import ./fold { is_increasing }
-import ./grouping { digest, fields_at, hash_of_text, key_text }
+import ./grouping { digest, digest_set, fields_at, hash_of_text, key_text }
+import ./identity { fields_in_key }
+import ./loops { bottom_start, find_loop_copies, frame_set, lowest_copies }
 import ./marks { apply_rules, are_last_marks }
 import ./repeats { plain_fold }
 import ./rules
@@ -90,4 +92,62 @@ pub fn analyze(chain: [Frame], rules: [Rule], noise_fields: [Text] = []) -> Repo
     boundary: lowest_boundary(marks),
     marks,
   }
+}
+
+// What `analyze_overflow` found.
+pub data Overflow {
+  // The lowest middle copy of each loop frame, in order. It's empty if there's no loop.
+  loop_frames: List<Size>,
+  // With no loop, this is the report of `analyze`. With one, it has the same marks and boundary,
+  // and `analyze_overflow` says what the rest is.
+  report: Report,
+}
+
+// Analyzes the chain of a stack overflow, which stops wherever room ran out and may be cut at the
+// top. A *loop frame* has a copy in the chain's top third, its middle and its bottom third, and
+// there's a loop if those fill more than half of the middle. A frame is then *kept* if it remains
+// and isn't in the bottom, and the *core* is the kept middle copies of loop frames.
+// - If there's a core, the key is "loop-" and a hash of the set of its frames and the culprit.
+//   That's its first owned frame, going by fields, or else the lowest owned frame that's kept, or
+//   else its first frame. The key frames are the lowest kept copy of each.
+// - If only other frames are kept, it's as if `analyze` had found that just those remain.
+// - If nothing is kept, it's a fallback, whose key is "fallback-loop-" and a hash of the set of
+//   loop frames. Those are the key frames.
+pub fn analyze_overflow(chain: [Frame], rules: [Rule], noise_fields: [Text] = []) -> Overflow {
+  frames = chain.map(frame => fields_in_key(frame, noise_fields))
+  copies = find_loop_copies(frames)
+  loop_frames = lowest_copies(frames, copies)
+  if copies.is_empty() {
+    return Overflow { loop_frames, report: analyze(chain, rules, noise_fields) }
+  }
+
+  marks = apply_rules(chain, rules)
+  boundary = lowest_boundary(marks)
+  end = bottom_start(chain.size)
+  kept = remaining_frames(marks).filter(at => at < end)
+  core = remaining_among(marks, copies)
+
+  report = if pick_loop_culprit(frames, marks, kept, core) is some(culprit) {
+    keyed = frame_set(frames, core + [culprit])
+    key_frames = lowest_copies(frames, kept.filter(at => keyed.has(frames[at])))
+    key = "loop-{digest_set(keyed)}"
+    Report { key, is_fallback: false, key_frames, culprit, boundary, marks }
+  } else if not kept.is_empty() {
+    // The bottom has no boundary, or nothing would be kept, so leaving it out brings no frame back.
+    culprit = pick_culprit(marks[..end])
+    hashed = digest(chain, kept, noise_fields)
+    Report {
+      key: hashed.hex,
+      is_fallback: false,
+      key_frames: hashed.frames,
+      culprit,
+      boundary,
+      marks,
+    }
+  } else {
+    key = "fallback-loop-{digest_set(frame_set(frames, copies))}"
+    Report { key, is_fallback: true, key_frames: loop_frames, culprit: none, boundary, marks }
+  }
+
+  Overflow { loop_frames, report }
 }

@@ -1,5 +1,6 @@
 // Decides which frames of a marked chain remain, and which of them to blame.
 
+import ./identity { Fields }
 import ./marks { Marking }
 
 // Whether a frame is neither ignored, nor a boundary, nor above one.
@@ -33,6 +34,10 @@ pub fn lowest_boundary(marks: [Marking?]) -> Size? {
   marks.find_last_where(marking => marking?.mark == :boundary)
 }
 
+fn first_below_boundary(marks: [Marking?]) -> Size {
+  if lowest_boundary(marks) is some(boundary) { boundary + 1 } else { 0 }
+}
+
 // Returns the positions of the frames that remain, in order.
 pub fn remaining_frames(marks: [Marking?]) -> List<Size> {
   claim every at in result { remains(marks, at) }
@@ -47,8 +52,7 @@ pub fn remaining_frames(marks: [Marking?]) -> List<Size> {
   claim result == remaining_positions(marks)
 
   var remaining = List<Size>()
-  first = if lowest_boundary(marks) is some(boundary) { boundary + 1 } else { 0 }
-  for at in first..marks.size {
+  for at in first_below_boundary(marks)..marks.size {
     if marks[at]?.mark != :ignored { remaining.push(at) }
   }
 
@@ -75,4 +79,30 @@ pub spec fn is_right_culprit(culprit: Size?, marks: [Marking?]) -> Bool {
       }
     }
   }
+}
+
+// Returns those of these positions whose frames remain.
+pub fn remaining_among(marks: [Marking?], positions: [Size]) -> List<Size> {
+  first = first_below_boundary(marks)
+  positions.filter(at => at >= first and marks[at]?.mark != :ignored)
+}
+
+// Blames the core's first owned frame, or else the lowest owned frame that's kept, or else the
+// core's first frame. There's none only if there's no core.
+pub fn pick_loop_culprit(frames: [Fields], marks: [Marking?], kept: [Size], core: [Size]) -> Size? {
+  first_in_core = try first_frame(frames, core)
+  first_frame(frames, core.filter(at => marks[at]?.mark == :owned))
+    else kept.last_where(at => marks[at]?.mark == :owned)
+    else first_in_core
+}
+
+// Going by fields doesn't depend on where the chain stopped. Of frames that agree, this is the
+// lowest.
+fn first_frame(frames: [Fields], positions: [Size]) -> Size? {
+  var first = try positions.first()
+  for at in positions {
+    if frames[at] <= frames[first] { first = at }
+  }
+
+  first
 }

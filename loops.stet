@@ -32,3 +32,10 @@ pub fn lowest_copies(frames: [Fields], positions: [Size]) -> List<Size> {
 
   upward.reversed()
 }
+
+// The different frames at these positions.
+pub fn frame_set(frames: [Fields], positions: [Size]) -> Set<Fields> {
+  var set = Set<Fields>()
+  for at in positions { set.add(frames[at]) }
+  set
+}

@@ -1,0 +1,124 @@
+// Examples of how overflows are grouped and blamed (rules 10 to 13 in NOTES.md), as a user sees it.
+import blame { Frame, Overflow, Rule }
+
+import ../helpers { calls, named, rule_for }
+
+fn turns(cycle: Str, count: Int) -> Text { "{cycle} ".repeat(count) }
+
+fn marking(functions: Str, mark: blame.Mark) -> List<Rule> {
+  functions.words().map(function => rule_for(function, mark))
+}
+
+fn overflow(functions: Str, rules: [Rule] = []) -> Overflow {
+  blame.analyze_overflow(calls(functions), rules)
+}
+
+fn key_of(functions: Str, rules: [Rule] = []) -> Text { overflow(functions, rules).report.key }
+
+// These are what `printf '8:function1:a;8:function1:b;8:function1:c;' | sha256sum` prints, and so
+// on.
+const hash_of_a_b_c = "611d5fff3b7013cffd11be92fb8a4745f9bed8ca5609506291485c2ff777a556"
+const hash_of_save_x_y = "84a113e404bff3c8067488d870831def3c5fe9d312001a07331e69b9d76afefc"
+const hash_of_x_y = "87408d5f8e0bbfe684f83648adbf16ee1eb5f3ede1ffae32b2545278a78fa851"
+
+test "a loop has one key and culprit, wherever it was entered, cut or stopped" {
+  rules = marking("*", :owned)
+  found = overflow("main {turns("a b c", 4)}", rules)
+  expect found.loop_frames == [6, 7, 8] and found.report.key_frames == [6, 7, 8]
+  expect found.report.culprit == 7 and not found.report.is_fallback
+  expect found.report.key == "loop-{hash_of_a_b_c}"
+
+  (functions, culprit) = each(
+    ("main {turns("a b c", 4)} a b log", 10),
+    (turns("c a b", 5), 7),
+    ("cron job {turns("b c a", 300)}", 601),
+  )
+
+  report = overflow(functions, rules).report
+  expect report.key == found.report.key and report.culprit == culprit
+  expect functions.words().get(culprit) == "a"
+}
+
+test "the first frame by its fields is blamed, unless another is owned" {
+  found = overflow(turns("b ab", 3))
+  expect found.loop_frames == [2, 3] and found.report.culprit == 3
+
+  owned = overflow(turns("b ab", 3), marking("b", :owned)).report
+  expect owned.culprit == 2 and owned.key == found.report.key
+  expect key_of(turns("b ab x", 3)) != found.report.key
+}
+
+test "two of my functions that overflow the same library loop stay apart" {
+  rules = marking("save load get", :owned)
+  found = overflow("save {turns("x y", 4)}", rules)
+  expect found.loop_frames == [4, 5] and found.report.key_frames == [0, 4, 5]
+  expect found.report.culprit == 0 and found.report.key == "loop-{hash_of_save_x_y}"
+
+  in_helper = overflow("save {turns("x y", 4)} get", rules).report
+  expect in_helper.key == found.report.key and in_helper.culprit == 0
+  expect key_of("load {turns("x y", 4)}", rules) != found.report.key
+}
+
+test "a call into an ignored loop gets the ordinary key of what's kept" {
+  rules = marking("save load get", :owned) + marking("x y", :ignored)
+  found = overflow("save {turns("x y", 4)} get", rules)
+  expect found.loop_frames == [5, 6] and found.report.key_frames == [0]
+  expect found.report.culprit == 0 and not found.report.is_fallback
+  expect found.report.key == blame.analyze(calls("save"), rules).key
+}
+
+test "if nothing is kept, a fallback key is made from the loop" {
+  rules = marking("*", :ignored)
+  found = overflow(turns("x y", 3), rules)
+  expect found.report.is_fallback and found.report.culprit is none
+  expect found.loop_frames == [2, 3] and found.report.key_frames == [2, 3]
+  expect found.report.key == "fallback-loop-{hash_of_x_y}"
+  expect key_of("y {turns("x y", 3)}", rules) == found.report.key
+  expect key_of(turns("x z", 3), rules) != found.report.key
+}
+
+test "a boundary in the bottom still discards everything above it" {
+  rules = marking("x", :boundary) + marking("y get", :owned)
+  report = overflow("{turns("x y", 4)} get", rules).report
+  expect report.boundary == 6 and report.culprit is none and report.is_fallback
+  expect report.key == "fallback-loop-{hash_of_x_y}"
+}
+
+test "with no loop, the report is the ordinary one" {
+  chain = calls(each("w a w b w c", "main a a", ""))
+  found = blame.analyze_overflow(chain, [])
+  expect found.loop_frames.is_empty() and found.report == blame.analyze(chain, [])
+}
+
+test "copies of a loop frame agree apart from noise" {
+  var chain = calls("v a v r v r v a v a v r")
+  for at in 0..chain.size { chain[at]["line"] = "{at}" }
+
+  found = blame.analyze_overflow(chain, [], noise_fields: ["line"])
+  expect found.loop_frames == [5, 6, 7] and found.report.culprit == 7
+  expect found.report.key == key_of(turns("r a v", 3))
+  expect blame.analyze_overflow(chain, []).loop_frames.is_empty()
+}
+
+test "a copy that's marked differently in the bottom isn't in the key" {
+  rules = [Rule { frame: named("w"), frame_below: named("a"), mark: :ignored }]
+  found = overflow("{turns("a w", 4)} log", rules)
+  expect found.loop_frames == [4, 5] and found.report.key_frames == [4]
+  expect found.report.culprit == 4 and found.report.marks[7] is none
+  expect found.report.key == key_of("a a a")
+}
+
+test "the culprit may be above its frame's lowest kept copy, which is the key frame" {
+  rules = [Rule { frame: named("my"), frame_above: named("main"), mark: :owned }]
+  report = overflow("main my my {turns("x", 9)}", rules).report
+  expect report.culprit == 1 and report.key_frames == [2, 7]
+}
+
+test "the same frames looping in another order share a key" {
+  expect key_of(turns(each("a c b", "a b a c"), 3)) == "loop-{hash_of_a_b_c}"
+}
+
+test "a loop that doesn't reach all three parts isn't found" {
+  expect overflow("p q r s {turns("a b", 4)}").loop_frames.is_empty()
+  expect overflow("{turns("a b", 4)} p q r s").loop_frames.is_empty()
+}
