@@ -1,0 +1,57 @@
+// Runs long overflows through the built package.
+import blame { Frame, Overflow, Rule }
+
+const million = 1_000_000
+
+// README.md promises about a second for each of these chains. The rest is for a slow machine.
+const time_limit = 30s
+
+data Failed { check: Text }
+
+const owned = Rule { mark: :owned }
+const ignored = Rule { frame: [:like("function", "f*")], mark: :ignored }
+
+fn frame(function: Str) -> Frame { Map.of_pairs([("function", function)]) }
+
+// A cycle of this many different frames, which stops at this depth.
+fn cycle(period: Int, depth: Int) -> List<Frame> {
+  List.filled_by(depth, at => frame("f{at % period}"))
+}
+
+fn analyze(chain: [Frame], rules: [Rule]) -> Overflow {
+  began = Clock.monotonic()
+  found = blame.analyze_overflow(chain, rules)
+  took = Clock.monotonic() - began
+  check("{chain.size} frames take under {time_limit}, and not {took}", took < time_limit)
+  found
+}
+
+fn check(name: Str, has_passed: Bool) {
+  if not has_passed { fail Failed { check: name } }
+}
+
+fn main() {
+  turn = [frame("a"), frame("b"), frame("c")]
+  chain = turn.repeat(333_333)
+  deep = analyze(chain, [owned]).report
+  shallow = analyze([frame("main")] + turn.repeat(4), [owned]).report
+  check("a deep loop has a shallow one's key", deep.key == shallow.key)
+  check("its lowest middle `a` is blamed", deep.culprit == 666_663)
+
+  // A loop isn't folded, so it's quick even if very many different frames come back.
+  for period in [1, 100, 300_000] {
+    found = analyze(cycle(period, million), [])
+    check("a cycle of {period} is found", found.loop_frames.size == period)
+    check("its frames are the key's", found.report.key_frames == found.loop_frames)
+
+    fallback = analyze(cycle(period, million), [ignored]).report
+    check("an ignored one falls back", fallback.key == "fallback-{found.report.key}")
+  }
+
+  saved = analyze([frame("save")] + cycle(100, million), [ignored]).report
+  check("a call into an ignored loop is keyed", saved.key == blame.analyze([frame("save")], []).key)
+
+  different = analyze(cycle(million, million), [])
+  check("different frames have no loop", different.loop_frames.is_empty())
+  check("they're all in the key", different.report.key_frames.size == million)
+}
