@@ -12,13 +12,17 @@ must not panic
 import codec
 
 import ./culprit {
-  is_lowest_boundary, is_right_culprit, keyed_positions, lowest_boundary, pick_culprit,
-  pick_loop_culprit, remaining_among, remaining_frames, remains,
+  is_lowest_boundary, is_right_culprit, kept_positions, keyed_positions, is_loop_culprit,
+  lowest_boundary, owned_among, pick_among, pick_culprit, pick_loop_culprit, remaining_among,
+  remaining_frames, remains,
 }
 import ./fold { is_increasing }
-import ./grouping { digest, digest_set, fields_at, hash_of_text, key_text }
-import ./identity { fields_in_key }
-import ./loops { bottom_start, find_loop_copies, frame_set, lowest_copies }
+import ./grouping { digest, digest_set, fields_at, hash_of_text, key_text, set_text }
+import ./identity { fields_in_key, key_fields }
+import ./loops {
+  are_lowest_copies, bottom_start, copies_among, find_loop_copies, find_copies_among, loop_copies,
+  lowest_copies,
+}
 import ./marks { apply_rules, are_last_marks }
 import ./repeats { plain_fold }
 import ./rules
@@ -114,6 +118,59 @@ pub data Overflow {
 // - If nothing is kept, it's a fallback, whose key is "fallback-loop-" and a hash of the set of
 //   loop frames. Those are the key frames.
 pub fn analyze_overflow(chain: [Frame], rules: [Rule], noise_fields: [Text] = []) -> Overflow {
+  claim never panics
+  claim terminates
+
+  spec found = result.report
+  claim are_last_marks(found.marks, chain, rules)
+  claim is_lowest_boundary(found.boundary, found.marks)
+
+  // An ignored frame is never blamed, and blame never reaches or crosses a boundary.
+  claim if found.culprit is some(blamed) {
+    blamed < chain.size
+      and found.marks[blamed]?.mark != :ignored
+      and every at in blamed..chain.size { found.marks[at]?.mark != :boundary }
+  }
+
+  // Only a fallback has no culprit, or has a discarded frame in its key.
+  claim found.is_fallback == (found.culprit is none)
+  claim found.is_fallback or every at in found.key_frames { remains(found.marks, at) }
+
+  spec fields = chain.map(frame => key_fields(frame, noise_fields))
+  spec in_loop = loop_copies(fields)
+  spec in_kept = kept_positions(found.marks)
+  spec in_core = in_loop.filter(at => remains(found.marks, at))
+  claim are_lowest_copies(result.loop_frames, fields, in_loop)
+  claim if in_loop.is_empty() { found == analyze(chain, rules, noise_fields) }
+
+  // The three ways to report a loop, in the order that they're described above.
+  spec listed = fields_at(chain, found.key_frames, noise_fields)
+  spec hex_of_set = codec.hex_of(hash_of_text(set_text(listed)))
+  claim if not in_core.is_empty() {
+    found.culprit is some(blamed)
+      and is_loop_culprit(blamed, fields, found.marks, in_kept, in_core)
+      and are_lowest_copies(
+        found.key_frames,
+        fields,
+        copies_among(fields, in_kept, in_core + [blamed]),
+      )
+      and found.key == "loop-" + hex_of_set
+  }
+
+  spec kept_frames = fields_at(chain, in_kept, noise_fields)
+  claim if not in_loop.is_empty() and in_core.is_empty() and not in_kept.is_empty() {
+    found.culprit == (owned_among(found.marks, in_kept).last() else in_kept.last())
+      and is_increasing(found.key_frames)
+      and listed == plain_fold(kept_frames)
+      and found.key == codec.hex_of(hash_of_text(key_text(kept_frames)))
+  }
+
+  claim if not in_loop.is_empty() and in_kept.is_empty() {
+    found.is_fallback
+      and found.key_frames == result.loop_frames
+      and found.key == "fallback-loop-" + hex_of_set
+  }
+
   frames = chain.map(frame => fields_in_key(frame, noise_fields))
   copies = find_loop_copies(frames)
   loop_frames = lowest_copies(frames, copies)
@@ -126,15 +183,20 @@ pub fn analyze_overflow(chain: [Frame], rules: [Rule], noise_fields: [Text] = []
   end = bottom_start(chain.size)
   kept = remaining_frames(marks).filter(at => at < end)
   core = remaining_among(marks, copies)
+  prove frames == fields
+  prove copies == in_loop
+  prove kept == kept_positions(marks)
+  prove core == in_loop.filter(at => remains(marks, at))
+  prove every at in core { kept.has(at) }
+  prove every at in kept { remains(marks, at) }
+  prove if not core.is_empty() { kept.has(core[0]) }
 
   report = if pick_loop_culprit(frames, marks, kept, core) is some(culprit) {
-    keyed = frame_set(frames, core + [culprit])
-    key_frames = lowest_copies(frames, kept.filter(at => keyed.has(frames[at])))
-    key = "loop-{digest_set(keyed)}"
+    key_frames = lowest_copies(frames, find_copies_among(frames, kept, core + [culprit]))
+    key = "loop-{digest_set(chain, key_frames, noise_fields)}"
     Report { key, is_fallback: false, key_frames, culprit, boundary, marks }
   } else if not kept.is_empty() {
-    // The bottom has no boundary, or nothing would be kept, so leaving it out brings no frame back.
-    culprit = pick_culprit(marks[..end])
+    culprit = pick_among(marks, kept)
     hashed = digest(chain, kept, noise_fields)
     Report {
       key: hashed.hex,
@@ -145,7 +207,7 @@ pub fn analyze_overflow(chain: [Frame], rules: [Rule], noise_fields: [Text] = []
       marks,
     }
   } else {
-    key = "fallback-loop-{digest_set(frame_set(frames, copies))}"
+    key = "fallback-loop-{digest_set(chain, loop_frames, noise_fields)}"
     Report { key, is_fallback: true, key_frames: loop_frames, culprit: none, boundary, marks }
   }
 

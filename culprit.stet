@@ -1,6 +1,7 @@
 // Decides which frames of a marked chain remain, and which of them to blame.
 
-import ./identity { Fields }
+import ./fold { is_increasing }
+import ./identity { Field, Fields }
 import ./marks { Marking }
 
 // Whether a frame is neither ignored, nor a boundary, nor above one.
@@ -62,8 +63,15 @@ pub fn remaining_frames(marks: [Marking?]) -> List<Size> {
 pub fn pick_culprit(marks: [Marking?]) -> Size? {
   claim is_right_culprit(result, marks)
 
-  remaining = remaining_frames(marks)
-  remaining.last_where(at => marks[at]?.mark == :owned) else remaining.last()
+  pick_among(marks, remaining_frames(marks))
+}
+
+// Returns the last of these positions whose frame is owned, or else the last of them.
+pub fn pick_among(marks: [Marking?], positions: [Size]) -> Size? {
+  proved require every at in positions { at < marks.size }
+  claim result == (owned_among(marks, positions).last() else positions.last())
+
+  positions.last_where(at => marks[at]?.mark == :owned) else positions.last()
 }
 
 // Whether this is the lowest owned frame that remains, or else the lowest frame that remains, or
@@ -81,26 +89,81 @@ pub spec fn is_right_culprit(culprit: Size?, marks: [Marking?]) -> Bool {
   }
 }
 
+// The frames of an overflow that remain, and aren't in its bottom.
+pub spec fn kept_positions(marks: [Marking?]) -> [Int] {
+  remaining_positions(marks).filter(at => at < marks.size - marks.size / 3)
+}
+
+pub spec fn owned_among(marks: [Marking?], positions: [Int]) -> [Int] {
+  positions.filter(at => 0 <= at < marks.size and marks[at]?.mark == :owned)
+}
+
 // Returns those of these positions whose frames remain.
 pub fn remaining_among(marks: [Marking?], positions: [Size]) -> List<Size> {
+  proved require every at in positions { at < marks.size }
+  claim result == positions.filter(at => remains(marks, at))
+
   first = first_below_boundary(marks)
   positions.filter(at => at >= first and marks[at]?.mark != :ignored)
 }
 
-// Blames the core's first owned frame, or else the lowest owned frame that's kept, or else the
-// core's first frame. There's none only if there's no core.
+// Whether this is the core's first owned frame, or else the lowest owned frame that's kept, or else
+// the core's first frame.
+pub spec fn is_loop_culprit(
+  blamed: Int,
+  frames: [List<Field>],
+  marks: [Marking?],
+  kept: [Int],
+  core: [Int],
+) -> Bool {
+  if not owned_among(marks, core).is_empty() {
+    is_first(blamed, frames, owned_among(marks, core))
+  } else if owned_among(marks, kept).last() is some(lowest) {
+    blamed == lowest
+  } else {
+    is_first(blamed, frames, core)
+  }
+}
+
 pub fn pick_loop_culprit(frames: [Fields], marks: [Marking?], kept: [Size], core: [Size]) -> Size? {
+  proved require frames.size == marks.size and is_increasing(core)
+  proved require (every at in kept { at < marks.size }) and every at in core { at < marks.size }
+  claim (result is none) == core.is_empty()
+  claim if result is some(blamed) {
+    is_loop_culprit(blamed, frames, marks, kept, core) and (kept.has(blamed) or core.has(blamed))
+  }
+
   first_in_core = try first_frame(frames, core)
   first_frame(frames, core.filter(at => marks[at]?.mark == :owned))
     else kept.last_where(at => marks[at]?.mark == :owned)
     else first_in_core
 }
 
-// Going by fields doesn't depend on where the chain stopped. Of frames that agree, this is the
-// lowest.
+// Whether this is the first of these frames by its fields, and the lowest of those that agree with
+// it. That doesn't depend on where the chain stopped.
+pub spec fn is_first(first: Int, frames: [List<Field>], positions: [Int]) -> Bool {
+  positions.has(first) and every other in positions {
+    frames.get(first) is some(a)
+      and frames.get(other) is some(b)
+      and (a < b or (a == b and other <= first))
+  }
+}
+
 fn first_frame(frames: [Fields], positions: [Size]) -> Size? {
+  proved require is_increasing(positions) and every at in positions { at < frames.size }
+  claim if result is some(first) {
+    is_first(first, frames, positions)
+  } else {
+    positions.is_empty()
+  }
+
   var first = try positions.first()
-  for at in positions {
+  for done, at in positions {
+    invariant positions[..max(done, 1)].has(first)
+    invariant every other in positions[..done] {
+      frames[first] < frames[other] or (frames[first] == frames[other] and other <= first)
+    }
+
     if frames[at] <= frames[first] { first = at }
   }
 

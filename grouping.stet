@@ -5,8 +5,12 @@ import codec
 import sha256 { Sha256, sha256_of }
 
 import ./fold { fold, is_increasing }
-import ./identity { Field, Fields, a_frame_reads_back, identity, key_fields, write_fields, written }
-import ./repeats { direction_changes_nothing, plain_fold, renaming_changes_nothing }
+import ./identity {
+  Field, a_frame_reads_back, fields_in_key, identity, key_fields, write_fields, written,
+}
+import ./repeats {
+  direction_changes_nothing, has_same_letters, plain_fold, renaming_changes_nothing,
+}
 import ./rules { Frame }
 
 // A hash in hex, and the positions of the frames that went into it, in order.
@@ -24,6 +28,32 @@ pub spec fn fields_at(chain: [Frame], positions: [Int], noise_fields: [Text]) ->
 // The text that's hashed for these frames.
 pub spec fn key_text(frames: [List<Field>]) -> [u8] {
   plain_fold(frames).flat_map(fields => written(fields))
+}
+
+// Each of these frames once, in the order of their fields.
+pub spec fn as_set(frames: [List<Field>]) -> [List<Field>] {
+  opaque
+
+  claim has_same_letters(result, frames)
+  claim result.strictly_sorted((a, b) => a < b)
+
+  last = frames.last() else return []
+  rest = as_set(frames[..frames.size - 1])
+  before = rest.filter(other => other < last)
+  after = rest.filter(other => last < other)
+  prove before.strictly_sorted((a, b) => a < b)
+  prove after.strictly_sorted((a, b) => a < b)
+  prove every a in before {
+    every b in after { a < b and not (b < a) }
+  }
+
+  prove (before + [last]).strictly_sorted((a, b) => a < b)
+  before + [last] + after
+}
+
+// The text that's hashed for the set of these frames.
+pub spec fn set_text(frames: [List<Field>]) -> [u8] {
+  as_set(frames).flat_map(fields => written(fields))
 }
 
 // std only ties its hash to the SHA-256 standard for a text of under 2^60 bytes.
@@ -76,10 +106,46 @@ pub fn digest(chain: [Frame], positions: [Size], noise_fields: [Text]) -> Digest
   Digest { hex: codec.hex(hash.digest()), frames }
 }
 
-// Hashes a set of frames, in the order of their fields, and returns that in hex.
-pub fn digest_set(frames: Set<Fields>) -> Text {
+// Hashes the set of the frames at these positions, and returns that in hex.
+pub fn digest_set(chain: [Frame], positions: [Size], noise_fields: [Text]) -> Text {
+  proved require every at in positions { at < chain.size }
+  spec given = fields_at(chain, positions, noise_fields)
+  claim result == codec.hex_of(hash_of_text(set_text(given)))
+
+  var frames = positions.map(at => fields_in_key(chain[at], noise_fields))
+  prove frames == given
+  frames.sort()
+  prove every j in 0..frames.size {
+    every i in 0..j { not (frames[j] < frames[i]) }
+  }
+
+  frames.dedup()
+  prove every j in 0..frames.size {
+    every i in 0..j { not (frames[j] < frames[i]) }
+  }
+
+  prove every j in 1..frames.size { frames[j - 1] < frames[j] }
+  prove every j in 0..frames.size {
+    every i in 0..j { frames[i] < frames[j] }
+  }
+
+  prove frames.strictly_sorted((a, b) => a < b)
+  proof same_members_sorted(frames, as_set(given), (a, b) => a < b)
+
   var hash = Sha256.new()
-  for fields in frames.keys().sorted() { hash.add(write_fields(fields)) }
+  for at, fields in frames {
+    invariant hash.digest_after(frames[at..].flat_map(rest => written(rest)))
+      == hash_of_text(set_text(given))
+
+    spec was = hash
+    hash.add(write_fields(fields))
+    proof hash.digest_after_add(
+      was,
+      written(fields),
+      frames[at + 1..].flat_map(rest => written(rest)),
+    )
+  }
+
   codec.hex(hash.digest())
 }
 
@@ -103,4 +169,12 @@ proof fn same_frames_are_kept(frames: [List<Field>], texts: [Text], kept: [Size]
 
   renaming_changes_nothing(upward, texts, kept)
   direction_changes_nothing(frames)
+}
+
+// A set's text doesn't depend on the order or the number of its frames.
+pub proof fn same_frames_same_text(a: [List<Field>], b: [List<Field>]) {
+  require has_same_letters(a, b)
+  claim set_text(a) == set_text(b)
+
+  same_members_sorted(as_set(a), as_set(b), (x, y) => x < y)
 }

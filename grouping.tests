@@ -1,5 +1,4 @@
 import ./helpers { calls }
-import ./identity { fields_in_key }
 
 fn frame(fields: [(Text, Text)]) -> Frame { Map.of_pairs(fields) }
 
@@ -58,7 +57,7 @@ test "the copies nearest the error are the ones that are kept" {
 
 fn hash_of_set(functions: Str) -> Text {
   chain = calls(functions)
-  digest_set(Set.of(chain.map(frame => fields_in_key(frame, []))))
+  digest_set(chain, List<Size>.filled_by(chain.size, at => Size(at)), [])
 }
 
 // This is what `printf '8:function2:ab;8:function1:b;' | sha256sum` prints.

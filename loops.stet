@@ -1,15 +1,49 @@
 // Finds the loop in an overflow's chain. Its first third is the *top*, as many frames at its end
 // are the *bottom*, and the rest is the *middle*. A *loop frame* has a copy in all three parts.
 
-import ./identity { Fields }
+import ./fold { is_increasing }
+import ./identity { Field, Fields }
+
+// The middle copies of loop frames, or nothing if they don't fill more than half of the middle.
+pub spec fn loop_copies(frames: [List<Field>]) -> [Int] {
+  third = frames.size / 3
+  middle = range_list(third, frames.size - third)
+  copies = middle.filter(at => is_in_top_and_bottom(frames, at))
+  if 2 * copies.size > middle.size { copies } else { [] }
+}
+
+pub spec fn is_in_top_and_bottom(frames: [List<Field>], at: Int) -> Bool {
+  third = frames.size / 3
+  frames.get(at) is some(frame)
+    and frames[..third].has(frame)
+    and frames[frames.size - third..].has(frame)
+}
+
+// Those of the positions whose frames agree with one of the wanted ones.
+pub spec fn copies_among(frames: [List<Field>], positions: [Int], wanted: [Int]) -> [Int] {
+  positions.filter(at => any other in wanted { frames.get(other) == frames.get(at) })
+}
+
+// Whether this lists the lowest copy of each frame at these positions, in order.
+pub spec fn are_lowest_copies(listed: [Size], frames: [List<Field>], positions: [Int]) -> Bool {
+  is_increasing(listed)
+    and (every at in listed {
+      positions.has(at)
+        and every other in positions { other <= at or frames.get(other) != frames.get(at) }
+    })
+    and every at in positions {
+      any lowest in listed { frames.get(lowest) == frames.get(at) }
+    }
+}
 
 pub fn middle_start(size: Size) -> Size { size / 3 }
 
 pub fn bottom_start(size: Size) -> Size { size - size / 3 }
 
-// Returns the positions of the middle copies of loop frames, in order, or nothing if they don't
-// fill more than half of the middle.
 pub fn find_loop_copies(frames: [Fields]) -> List<Size> {
+  claim result == loop_copies(frames)
+  claim is_increasing(result) and every at in result { at < bottom_start(frames.size) }
+
   start = middle_start(frames.size)
   end = bottom_start(frames.size)
   top = Set.of(frames[..start])
@@ -17,25 +51,60 @@ pub fn find_loop_copies(frames: [Fields]) -> List<Size> {
 
   var copies = List<Size>()
   for at in start..end {
+    invariant copies == range_list(start, at).filter(done => is_in_top_and_bottom(frames, done))
+
     if top.has(frames[at]) and bottom.has(frames[at]) { copies.push(at) }
   }
 
   if 2 * copies.size > end - start { copies } else { [] }
 }
 
-// Of the frames at these positions, which are in order, keeps the lowest copy of each.
 pub fn lowest_copies(frames: [Fields], positions: [Size]) -> List<Size> {
+  proved require is_increasing(positions) and every at in positions { at < frames.size }
+  claim are_lowest_copies(result, frames, positions)
+  claim every at in result { at < frames.size }
+
   var seen = Set<Fields>(), upward = List<Size>()
-  for at in reverse positions {
+  for left, at in reverse positions {
+    invariant every frame in seen {
+      any done in upward { frames[done] == frame }
+    }
+
+    invariant every i in left..positions.size { seen.has(frames[positions[i]]) }
+    invariant every done in upward { positions[left..].has(done) }
+    invariant every done in upward {
+      every other in positions { other <= done or frames[other] != frames[done] }
+    }
+
+    invariant every j in 0..upward.size {
+      every i in 0..j { upward[i] > upward[j] }
+    }
+
     if seen.add(frames[at]) { upward.push(at) }
   }
 
   upward.reversed()
 }
 
-// The different frames at these positions.
-pub fn frame_set(frames: [Fields], positions: [Size]) -> Set<Fields> {
+pub fn find_copies_among(frames: [Fields], positions: [Size], wanted: [Size]) -> List<Size> {
+  proved require every at in positions { at < frames.size }
+  proved require every at in wanted { at < frames.size }
+  claim result == copies_among(frames, positions, wanted)
+  claim every at in result { positions.has(at) }
+
   var set = Set<Fields>()
-  for at in positions { set.add(frames[at]) }
-  set
+  for done, at in wanted {
+    invariant every other in wanted[..done] { set.has(frames[other]) }
+    invariant every frame in set {
+      any other in wanted { frames[other] == frame }
+    }
+
+    set.add(frames[at])
+  }
+
+  prove every at in positions {
+    set.has(frames[at]) == any other in wanted { frames.get(other) == frames.get(at) }
+  }
+
+  positions.filter(at => set.has(frames[at]))
 }
