@@ -1,18 +1,20 @@
-// The rules that compare two calls of `analyze`. The package's users can't import this file.
+// The rules that compare two calls of `analyze` or of `analyze_overflow`. The package's users can't
+// import this file.
 
-part proofs/laws, proofs/local, proofs/noise
+part proofs/laws, proofs/local, proofs/noise, proofs/overflow_keys
 
 import codec
 
-import ./blame { Condition, Frame, Mark, Marking, Report, Rule, analyze }
+import ./blame { Condition, Frame, Mark, Marking, Report, Rule, analyze, analyze_overflow }
 import ./culprit { keyed_positions, remaining_positions, remains }
-import ./grouping { fields_at, hash_of_text, key_text }
+import ./grouping { as_set, fields_at, hash_of_text, key_text }
 import ./identity {
   Field, a_frame_reads_back, agree, key_fields, same_fields_exactly_when_agreeing, written,
 }
 import ./marks { are_last_marks, reaches }
 import ./repeats {
-  differ_only_by_repeats, folds_alike_exactly_by_repeats, no_repeat, one_repeat, plain_fold,
+  differ_only_by_repeats, folds_alike_exactly_by_repeats, has_same_letters, no_repeat, one_repeat,
+  plain_fold,
 }
 import ./rules { is_match, meets }
 
@@ -157,4 +159,42 @@ pub proof fn noise_changes_no_key(a: [Frame], b: [Frame], rules: [Rule], noise_f
 
   marked_alike(a, first.marks, b, second.marks, rules, noise_fields)
   keyed_alike(a, b, keyed_positions(first.marks), noise_fields)
+}
+
+// Overflows only share a key if their key frames are the same set, short of two different texts
+// that have the same SHA-256. That holds whichever kind of key it is, and whichever rules each was
+// given.
+pub proof fn other_overflows_are_kept_apart(
+  a: [Frame],
+  rules_a: [Rule],
+  b: [Frame],
+  rules_b: [Rule],
+  noise_fields: [Text],
+) {
+  spec first = analyze_overflow(a, rules_a, noise_fields).report
+  spec second = analyze_overflow(b, rules_b, noise_fields).report
+  spec frames_a = fields_at(a, first.key_frames, noise_fields)
+  spec frames_b = fields_at(b, second.key_frames, noise_fields)
+  spec text_a = hashed(first.key, frames_a).flat_map(fields => written(fields))
+  spec text_b = hashed(second.key, frames_b).flat_map(fields => written(fields))
+  claim if first.key == second.key and not collide(text_a, text_b) {
+    has_same_letters(frames_a, frames_b)
+  }
+
+  if first.key == second.key and not collide(text_a, text_b) {
+    a_key_ends_with_its_hash(a, rules_a, noise_fields)
+    a_key_ends_with_its_hash(b, rules_b, noise_fields)
+    codec.hex_round_trip(hash_of_text(text_a))
+    codec.hex_round_trip(hash_of_text(text_b))
+    frames_read_back(hashed(first.key, frames_a), hashed(second.key, frames_b))
+  }
+}
+
+// The key frames, in the order that they're hashed for this kind of key.
+spec fn hashed(key: [u8], frames: [List<Field>]) -> [List<Field>] {
+  if key.starts_with("loop-") or key.starts_with("fallback-loop-") {
+    as_set(frames)
+  } else {
+    frames
+  }
 }
