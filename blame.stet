@@ -12,7 +12,7 @@ must not panic
 import codec
 
 import ./culprit {
-  is_lowest_boundary, is_right_culprit, kept_positions, keyed_positions, is_loop_culprit,
+  find_kept, is_lowest_boundary, is_right_culprit, kept_positions, keyed_positions, is_loop_culprit,
   lowest_boundary, owned_among, pick_among, pick_culprit, pick_loop_culprit, remaining_among,
   remaining_frames, remains,
 }
@@ -20,8 +20,7 @@ import ./fold { is_increasing }
 import ./grouping { digest, digest_set, fields_at, hash_of_text, key_text, set_text }
 import ./identity { fields_in_key, key_fields }
 import ./loops {
-  are_lowest_copies, bottom_start, copies_among, find_loop_copies, find_copies_among, loop_copies,
-  lowest_copies,
+  are_lowest_copies, copies_among, find_loop_copies, find_copies_among, loop_copies, lowest_copies,
 }
 import ./marks { apply_rules, are_last_marks }
 import ./repeats { plain_fold }
@@ -180,13 +179,12 @@ pub fn analyze_overflow(chain: [Frame], rules: [Rule], noise_fields: [Text] = []
 
   marks = apply_rules(chain, rules)
   boundary = lowest_boundary(marks)
-  end = bottom_start(chain.size)
-  kept = remaining_frames(marks).filter(at => at < end)
+  kept = find_kept(marks)
   core = remaining_among(marks, copies)
   prove frames == fields
   prove copies == in_loop
-  prove kept == kept_positions(marks)
   prove core == in_loop.filter(at => remains(marks, at))
+  prove every at in core { remains(marks, at) and at < chain.size - chain.size / 3 }
   prove every at in core { kept.has(at) }
   prove every at in kept { remains(marks, at) }
   prove if not core.is_empty() { kept.has(core[0]) }

@@ -2,6 +2,7 @@
 
 import ./fold { is_increasing }
 import ./identity { Field, Fields }
+import ./loops { bottom_start }
 import ./marks { Marking }
 
 // Whether a frame is neither ignored, nor a boundary, nor above one.
@@ -91,7 +92,20 @@ pub spec fn is_right_culprit(culprit: Size?, marks: [Marking?]) -> Bool {
 
 // The frames of an overflow that remain, and aren't in its bottom.
 pub spec fn kept_positions(marks: [Marking?]) -> [Int] {
-  remaining_positions(marks).filter(at => at < marks.size - marks.size / 3)
+  claim every at in 0..marks.size - marks.size / 3 {
+    if remains(marks, at) { result.has(at) }
+  }
+
+  range_list(0, marks.size - marks.size / 3).filter(at => remains(marks, at))
+}
+
+pub fn find_kept(marks: [Marking?]) -> List<Size> {
+  claim result == kept_positions(marks)
+  claim is_increasing(result) and every at in result { remains(marks, at) }
+
+  above_bottom = List<Size>.filled_by(bottom_start(marks.size), at => Size(at))
+  prove above_bottom == range_list(0, marks.size - marks.size / 3)
+  remaining_among(marks, above_bottom)
 }
 
 pub spec fn owned_among(marks: [Marking?], positions: [Int]) -> [Int] {

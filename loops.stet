@@ -91,6 +91,7 @@ pub fn find_copies_among(frames: [Fields], positions: [Size], wanted: [Size]) ->
   proved require every at in wanted { at < frames.size }
   claim result == copies_among(frames, positions, wanted)
   claim every at in result { positions.has(at) }
+  claim if is_increasing(positions) { is_increasing(result) }
 
   var set = Set<Fields>()
   for done, at in wanted {

@@ -1,16 +1,20 @@
 // The rules that compare two calls of `analyze` or of `analyze_overflow`. The package's users can't
 // import this file.
 
-part proofs/laws, proofs/local, proofs/noise, proofs/overflow_keys
+part proofs/cycles, proofs/laws, proofs/local, proofs/noise, proofs/overflow_keys
 
 import codec
 
 import ./blame { Condition, Frame, Mark, Marking, Report, Rule, analyze, analyze_overflow }
-import ./culprit { keyed_positions, remaining_positions, remains }
-import ./grouping { as_set, fields_at, hash_of_text, key_text }
+import ./culprit {
+  is_first, is_loop_culprit, kept_positions, keyed_positions, owned_among, remaining_positions,
+  remains,
+}
+import ./grouping { as_set, fields_at, hash_of_text, key_text, same_frames_same_text, set_text }
 import ./identity {
   Field, a_frame_reads_back, agree, key_fields, same_fields_exactly_when_agreeing, written,
 }
+import ./loops { are_lowest_copies, copies_among, is_in_top_and_bottom, loop_copies }
 import ./marks { are_last_marks, reaches }
 import ./repeats {
   differ_only_by_repeats, folds_alike_exactly_by_repeats, has_same_letters, no_repeat, one_repeat,
@@ -197,4 +201,69 @@ spec fn hashed(key: [u8], frames: [List<Field>]) -> [List<Field>] {
   } else {
     frames
   }
+}
+
+// Under local rules, this is all that a key or blame depends on in a frame.
+spec data Judged { mark: Mark?, fields: List<Field> }
+
+spec fn judged(chain: [Frame], rules: [Rule], noise_fields: [Text]) -> [Judged] {
+  chain.map(frame => Judged {
+    mark: local_mark(frame, rules),
+    fields: key_fields(frame, noise_fields),
+  })
+}
+
+spec fn local_mark(frame: Frame, rules: [Rule]) -> Mark? {
+  opaque
+  rules.last_where(rule => meets(frame, rule.frame))?.mark
+}
+
+// Whether each part of a chain has all of a cycle's frames, only those lie between the entry and
+// the bottom, and the bottom has no other boundary. They may come in any order.
+spec fn overflows(frames: [Judged], entry: [Judged], cycle: [Judged]) -> Bool {
+  third = frames.size / 3
+  end = frames.size - third
+  not cycle.is_empty()
+    and entry.is_prefix_of(frames[..third])
+    and (every frame in cycle {
+      frames[..third].has(frame) and frames[third..end].has(frame) and frames[end..].has(frame)
+    })
+    and (every at in entry.size..end { cycle.has(frames[at]) })
+    and every at in end..frames.size { frames[at].mark != :boundary or cycle.has(frames[at]) }
+}
+
+spec fn blamed_fields(chain: [Frame], report: Report, noise_fields: [Text]) -> List<Field>? {
+  at = report.culprit else return none
+  frame = chain.get(at) else return none
+  key_fields(frame, noise_fields)
+}
+
+// Under local rules, neither a cycle's depth nor where it stopped changes the key or the frame
+// blamed. If it has an owned frame, nor does what lies above it.
+pub proof fn a_cycle_has_one_key_and_culprit(
+  a: [Frame],
+  entry_a: [Frame],
+  b: [Frame],
+  entry_b: [Frame],
+  cycle: [Frame],
+  rules: [Rule],
+  noise_fields: [Text],
+) {
+  spec turn = judged(cycle, rules, noise_fields)
+  spec above_a = judged(entry_a, rules, noise_fields)
+  spec above_b = judged(entry_b, rules, noise_fields)
+
+  require are_local(rules)
+  require overflows(judged(a, rules, noise_fields), above_a, turn)
+  require overflows(judged(b, rules, noise_fields), above_b, turn)
+  require above_a == above_b or any frame in turn { frame.mark == :owned }
+
+  spec first = analyze_overflow(a, rules, noise_fields).report
+  spec second = analyze_overflow(b, rules, noise_fields).report
+  claim first.key == second.key
+  claim blamed_fields(a, first, noise_fields) == blamed_fields(b, second, noise_fields)
+
+  reported_by_its_cycle(a, above_a, turn, rules, noise_fields)
+  reported_by_its_cycle(b, above_b, turn, rules, noise_fields)
+  if above_a != above_b { an_owned_cycle_ignores_its_entry(above_a, above_b, turn) }
 }

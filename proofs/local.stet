@@ -3,21 +3,6 @@
 
 part of proved
 
-// All that a key depends on in a frame.
-spec data Judged { mark: Mark?, fields: List<Field> }
-
-spec fn judged(chain: [Frame], rules: [Rule], noise_fields: [Text]) -> [Judged] {
-  chain.map(frame => Judged {
-    mark: local_mark(frame, rules),
-    fields: key_fields(frame, noise_fields),
-  })
-}
-
-spec fn local_mark(frame: Frame, rules: [Rule]) -> Mark? {
-  opaque
-  rules.last_where(rule => meets(frame, rule.frame))?.mark
-}
-
 spec fn remainder(frames: [Judged]) -> [List<Field>] {
   last = frames.last() else return []
   if last.mark == :boundary { return [] }
