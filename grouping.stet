@@ -124,12 +124,6 @@ pub fn digest_set(chain: [Frame], positions: [Size], noise_fields: [Text]) -> Te
     every i in 0..j { not (frames[j] < frames[i]) }
   }
 
-  prove every j in 1..frames.size { frames[j - 1] < frames[j] }
-  prove every j in 0..frames.size {
-    every i in 0..j { frames[i] < frames[j] }
-  }
-
-  prove frames.strictly_sorted((a, b) => a < b)
   proof same_members_sorted(frames, as_set(given), (a, b) => a < b)
 
   var hash = Sha256.new()

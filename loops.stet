@@ -103,9 +103,5 @@ pub fn find_copies_among(frames: [Fields], positions: [Size], wanted: [Size]) ->
     set.add(frames[at])
   }
 
-  prove every at in positions {
-    set.has(frames[at]) == any other in wanted { frames.get(other) == frames.get(at) }
-  }
-
   positions.filter(at => set.has(frames[at]))
 }

@@ -52,11 +52,6 @@ proof fn an_owned_cycle_ignores_its_entry(a: [Judged], b: [Judged], cycle: [Judg
   claim blame_for(a, cycle) == blame_for(b, cycle), key_for(a, cycle) == key_for(b, cycle)
 
   prove not owned(cycle).is_empty() and not unignored(cycle).is_empty()
-
-  unfold blame_for(a, cycle)
-  unfold blame_for(b, cycle)
-  unfold key_for(a, cycle)
-  unfold key_for(b, cycle)
 }
 
 spec fn are_marks_of(marks: [Marking?], frames: [Judged]) -> Bool {
@@ -77,15 +72,8 @@ proof fn the_middle_is_the_loop(frames: [Judged], entry: [Judged], cycle: [Judge
 
   third = frames.size / 3
   end = frames.size - third
-  prove frames[third..end].has(cycle[0])
-  prove every at in third..end { is_in_top_and_bottom(fields, at) } by {
-    prove cycle.has(frames[at])
-    prove frames[..third].has(frames[at]) and frames[end..].has(frames[at])
-    prove fields[..third] == fields_of(frames[..third])
-    prove fields[end..] == fields_of(frames[end..])
-  }
+  prove every at in third..end { is_in_top_and_bottom(fields, at) }
 
-  prove middle.filter(at => is_in_top_and_bottom(fields, at)) == middle
   prove judged_at(frames, middle) == frames[third..end]
 }
 
@@ -97,10 +85,6 @@ proof fn a_boundary_keeps_nothing(
 ) {
   require overflows(frames, entry, cycle), are_marks_of(marks, frames), has_boundary(cycle)
   claim kept_positions(marks).is_empty()
-
-  end = frames.size - frames.size / 3
-  prove any at in end..frames.size { frames[at].mark == :boundary }
-  prove every at in 0..end { not remains(marks, at) }
 }
 
 proof fn what_is_kept(frames: [Judged], marks: [Marking?], entry: [Judged], cycle: [Judged]) {
@@ -112,9 +96,6 @@ proof fn what_is_kept(frames: [Judged], marks: [Marking?], entry: [Judged], cycl
 
   third = frames.size / 3
   end = frames.size - third
-  prove every at in 0..entry.size { entry[at] == frames[at] }
-  prove every at in entry.size..frames.size { frames[at].mark != :boundary }
-  prove every at in entry.size..end { remains(marks, at) == (frames[at].mark != :ignored) }
   prove every at in 0..entry.size { remains(marks, at) == stays(entry, at) }
   above = range_list(0, entry.size).filter(at => stays(entry, at))
   below = range_list(entry.size, end).filter(at => remains(marks, at))
@@ -122,7 +103,6 @@ proof fn what_is_kept(frames: [Judged], marks: [Marking?], entry: [Judged], cycl
   prove range_list(0, end) == range_list(0, entry.size) + range_list(entry.size, end)
   prove kept_positions(marks) == above + below
   unfold staying(entry)
-  prove judged_at(frames, above) == staying(entry)
   what_remains_of_a_run(frames, marks, entry.size, end)
   what_remains_of_a_run(frames, marks, third, end)
   the_middle_is_the_loop(frames, entry, cycle)
@@ -170,16 +150,9 @@ proof fn the_first_one(frames: [Judged], positions: [Int], first: Int, others: [
   require has_same_letters(judged_at(frames, positions), others)
   claim 0 <= first < frames.size and as_set(fields_of(others)).first() == frames[first].fields
 
-  here = fields_of(judged_at(frames, positions))
   same_fields(judged_at(frames, positions), others)
   set = as_set(fields_of(others))
-  prove here.has(frames[first].fields)
   prove set.has(frames[first].fields)
-  prove every fields in here {
-    frames[first].fields < fields or frames[first].fields == fields
-  }
-
-  prove here.has(set[0])
 }
 
 proof fn blamed_in_a_core(

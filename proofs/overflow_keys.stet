@@ -19,5 +19,4 @@ proof fn a_key_ends_with_its_hash(chain: [Frame], rules: [Rule], noise_fields: [
   // No hash starts with "loop-" or "fallback-", since "l" isn't a hex digit.
   codec.hex_digits_match_bytes(hash_of_text(listed.flat_map(fields => written(fields))))
   prove plain.size == 64 and plain[0] != 'l' and plain[2] != 'l'
-  prove of_set.size == 64
 }
