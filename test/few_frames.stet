@@ -7,7 +7,7 @@ import blame { Frame }
 const different = 18
 const piece_size = (1 << different) - 1
 
-// A chain takes about 0.1 s, and far longer if the work grows with the square of its length.
+// Each analysis takes about 0.1 s, and far longer if the work grows with the square of its length.
 const cpu_limit = 5s
 
 data TooSlow { seed: Int }
@@ -38,7 +38,7 @@ fn main() {
     limits = tasks.Limits { cpu: :total(cpu_limit) }
     _ = tasks.isolated(
       limits: limits,
-      () => blame.analyze(chain, []).key,
+      () => (blame.analyze(chain, []).key, blame.analyze_overflow(chain, []).report.key),
     ) catch tasks.StopReport(_) {
       fail TooSlow { seed }
     }
