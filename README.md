@@ -75,6 +75,59 @@ ten rules, a million frames take about a second if only a few hundred are differ
 different frames that all come back once take 2.3 seconds, and twice as many take four times as
 long. Limit the length of a chain from a stranger.
 
+## Stack overflows
+An overflow stops wherever room runs out, often in a helper, and its chain may be cut at the top, so
+`analyze` gives one runaway recursion many keys. If you know that an error was an overflow, call
+`analyze_overflow`. It takes the same inputs, and groups the error by its loop.
+
+```stet
+import local/blame { Frame, Rule }
+
+const rules: List<Rule> = [Rule { mark: :owned }]
+
+fn calls(functions: Str) -> List<Frame> {
+  functions.words().map(function => Map<Text, Text>.of_pairs([("function", function)]))
+}
+
+fn main() {
+  found = blame.analyze_overflow(calls("main a b c a b c a b c a b c"), rules)
+  Console.print("{found.loop_frames}")  // [6, 7, 8]
+  if found.report.culprit is some(at) { Console.print("{at}") }  // 7, which is an `a`
+
+  // This one was cut at the top, and stopped in a helper.
+  cut = blame.analyze_overflow(calls("c a b c a b c a b c a b log"), rules)
+  Console.print("{cut.report.key == found.report.key}")  // true
+}
+```
+
+Of a chain's n frames, discarded ones included, the *top* is the first n/3, rounded down, the
+*bottom* is as many at the end, and the *middle* is the rest. A *loop frame* has a copy in all three
+parts, apart from noise. There's a loop only if copies of loop frames fill more than half of the
+middle. `loop_frames` then has the position of each one's lowest middle copy, in order. With no loop
+it's empty, and `report` is the one that `analyze` gives.
+
+With a loop, `report` still has the same marks and boundary. A frame is *kept* if it remains and
+isn't in the bottom, though a boundary there still discards everything above it. The *core* is the
+kept middle copies of loop frames. The first row that applies gives the rest of the report:
+
+| If | `culprit` | `key` | `key_frames` |
+|-|-|-|-|
+| There's a core | Its first owned frame, or else the lowest owned frame that's kept, or else its first frame | `loop-` and a SHA-256 of the set of the core's frames and the culprit | The lowest kept copy of each, in order |
+| Other frames are kept, as when your code calls into an ignored loop | As from `analyze`, if only the kept frames remained | Likewise | Likewise |
+| Nothing is kept, so `is_fallback` is true | None | `fallback-loop-` and a SHA-256 of the set of loop frames | `loop_frames` |
+
+"First" goes by the fields that are in the key, in order of name. Names and values are compared in
+turn, by bytes, and a text or list that starts a longer one comes first. Among frames that agree,
+it's the lowest.
+
+There are two limits:
+- A loop that doesn't reach all three parts isn't found, as when it's entered a third of the way
+  down the chain.
+- The same frames looping in another order share a key, so `a b c` is grouped with `a c b`.
+
+A million frames take under a second if there's a core or nothing is kept. Otherwise the frames are
+folded, so what's said above of the time applies.
+
 ## What's proved and what's tested
 Proved of every call of `analyze`, by the claims in blame.stet:
 - It ends and doesn't panic, though it can still run out of memory.
@@ -90,7 +143,7 @@ Proved of every call of `analyze`, by the claims in blame.stet:
 - `key_frames` lists the frames that were hashed, in order. None is a discarded one, unless the key
   is a fallback.
 
-Proved of any two calls with the same noise fields, in proved.stet:
+Proved of any two calls of `analyze` with the same noise fields, in proved.stet:
 - Chains whose remaining frames differ only by repeats and noise get the same key, whatever the
   rules. If nothing remains of either, the same goes for their whole chains.
 - No other chains get the same key, unless two different texts have the same SHA-256.
@@ -99,13 +152,29 @@ Proved of any two calls with the same noise fields, in proved.stet:
 - If no rule tests a noise field, chains that differ only in noise get the same marks and key. A
   frame that has nothing but noise fields is the exception, since they then stay in the key.
 
+Proved of `analyze_overflow`, in the same two files:
+- It ends and doesn't panic, though it can still run out of memory.
+- Its marks and boundary are those of `analyze`, and with no loop, so is its whole report.
+- An ignored frame is never blamed, and nor is a boundary or a frame above one. There's a culprit
+  unless the report is a fallback.
+- The loop, the culprit, the key and the key frames are the ones described above, except that in the
+  table's second row, which copies are listed is only tested. "First" is Stet's `<` on the fields.
+- With the same noise fields, two overflows only share a key if their key frames are the same set,
+  unless two different texts have the same SHA-256.
+- Suppose that the rules are local, each part holds a whole turn of a cycle, the middle holds
+  nothing else, and no boundary follows the cycle. Then neither its depth nor where it stopped
+  changes the key or the frame blamed. If it has an owned frame, nor does where it was entered or
+  cut. The turns have to be marked alike, which matters only if a rule tests a noise field.
+
 The proofs rely on what Stet's libraries claim, and those tie the hash to the SHA-256 standard for
 under 2^60 bytes. The lemmas are in proofs/, and a reader can skip them.
 
 Only tested:
 - What `*`, `?` and `\` match in a pattern. Short patterns are all compared with a plain model.
 - Under rules that aren't local, five identical copies of a stretch get the same key as any more.
-- `key_frames` has the lowest copy of each frame, and not just an agreeing one.
+- Where frames are folded, `key_frames` has the lowest copy of each, and not just an agreeing one.
+- `<` orders fields by their bytes, as "first" needs. Drawn overflows are also compared with a
+  plain model.
 - Stored keys stay valid. The proofs would follow a change to both the hashed text and its
   definition, so fixed samples of that text and of keys guard it.
 - Long chains finish in time, including drawn ones that have a few different frames and hardly fold.
