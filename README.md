@@ -125,8 +125,8 @@ There are two limits:
   down the chain.
 - The same frames looping in another order share a key, so `a b c` is grouped with `a c b`.
 
-A million frames take under a second if there's a core or nothing is kept. Otherwise the frames are
-folded, so what's said above of the time applies.
+With ten rules, a million frames take about a second if there's a core or nothing is kept, however
+many are different. Otherwise the frames are folded, so what's said above of the time applies.
 
 ## What's proved and what's tested
 Proved of every call of `analyze`, by the claims in blame.stet:
