@@ -1,14 +1,15 @@
 # Notes
 
 ## Open questions about the spec
-- **Is it still a cycle (rule 10) if its turns are marked differently?** A local rule can test a
-  noise field, and so ignore a frame in one turn and not in the next. The core then depends on which
-  turns are in the middle. Here, rule 10 only covers turns that are marked alike, as they are if
-  they're identical or no rule tests noise. The alternative is to mark all copies of a frame alike,
-  but an overflow's marks have to be those of `analyze`.
+- **Should a key depth count a recursion's repeats?** The ticket takes the N remaining frames that
+  are nearest the error. At depth 2, that would key `cart total tax` by `total tax`, but
+  `cart total tax tax` by `tax`, and so split one error by how deep it recursed. That breaks rule 1
+  and SPEC.md, and the ticket loosens neither. So here repeats don't count, and both are keyed by
+  `total tax` (rule 14). Wherever that gives the ticket's key, the whole report is the ticket's. The
+  alternative is to count them, and have rule 1 hold only without a depth.
 
 ## Decided by the owner
-The owner has accepted these nine answers, and rule 1 as it's worded. They describe `analyze`, and
+The owner has accepted these ten answers, and rule 1 as it's worded. They describe `analyze`, and
 also `analyze_overflow` except where the rules for a loop say otherwise.
 - **A boundary** that's nearest the error ends the relevant part of the chain. It and everything
   above it are left out of the key and aren't blamed, even if nothing remains below it. So with `|`
@@ -28,10 +29,12 @@ also `analyze_overflow` except where the rules for a loop say otherwise.
   frames come back takes seconds or more.
 - **The rule that "last affected" a frame that a boundary cuts off** is still the last rule that
   marked that frame, if any did. The report names the boundary separately.
+- **Rule 10 covers only turns that are marked alike.** A local rule that tests a noise field can
+  ignore a frame in one turn and not in the next, and how deep the cycle went can then change a key.
 
 ## Rules that must always hold
 Rules 1, 2, 4 and 6 bind `analyze`, and `analyze_overflow` where it finds no loop. Where it finds
-one, rules 10 to 13 take their place. Rules 3, 5, 7, 8 and 9 always bind both.
+one, rules 10 to 13 take their place. Rules 3, 5, 7, 8, 9 and 14 to 16 always bind both.
 
 1. Errors land in the same group if their remaining frames agree apart from noise and repeats,
    whatever the rules are. Where no frame remains, their whole chains are compared in that way.
@@ -42,6 +45,7 @@ one, rules 10 to 13 take their place. Rules 3, 5, 7, 8 and 9 always bind both.
      a stretch get the same key as any greater number.
    - Noise fields never change the key, unless a rule tests them or a frame has nothing else.
 2. Errors whose remaining frames differ by more than noise and repeats land in different groups.
+   With a key depth, that covers only the frames in the key.
 3. A frame that I ignored is never blamed, and nor is a boundary or anything above one.
 4. If any frame remains, one is blamed, and it's one of mine if any of mine remain.
 5. A later rule overrides an earlier one, and I'm told the last rule that marked each frame.
@@ -50,9 +54,9 @@ one, rules 10 to 13 take their place. Rules 3, 5, 7, 8 and 9 always bind both.
 8. No chain or rule makes the package panic, which would hide the error that I was handling.
 9. If a chain has few different frames, its time grows only with its length, in any arrangement.
 10. Suppose that my rules are local, each part of an overflow holds a whole turn of a cycle, the
-    middle holds nothing else, and no boundary follows the cycle. Then neither its depth nor where
-    it stopped changes the key or the frame blamed. If it has an owned frame, nor does where it was
-    entered or cut.
+    middle holds nothing else, the turns are marked alike, and no boundary follows the cycle. Then
+    neither its depth nor where it stopped changes the key or the frame blamed. If it has an owned
+    frame, nor does where it was entered or cut.
 11. Overflows whose keys are made from different sets of frames land in different groups.
 12. An overflow's marks and boundary are those of `analyze`, and with no loop, so is all the rest.
     - Of n frames, discarded ones included, the *top* is the first n/3, rounded down, the *bottom*
@@ -70,6 +74,15 @@ one, rules 10 to 13 take their place. Rules 3, 5, 7, 8 and 9 always bind both.
       from the set of loop frames, and the key frames are the loop's list.
     - "First" compares the fields that go into the key, in order of name: names and values in turn,
       by bytes, with a text or list before a longer one that it starts. Of copies, it's the lowest.
+14. With a *key depth* of N, an ordinary key is made from the last N of the frames that remain, or
+    are kept, once their repeats are folded. It's the key that those get as a chain of their own.
+    - If the last N before folding get that same key, the key frames are the ones that they'd list.
+      Otherwise they're the last N of the key frames that are listed without a depth.
+    - With a depth of 0, which is the default, or if N or fewer frames remain, nothing is left out.
+15. A key depth never changes which frame is blamed, the marks, the boundary or the loop's list, nor
+    a fallback or `loop-` key or its key frames.
+16. At any key depth, errors whose keys are made from different sets of frames land in different
+    groups.
 
 ## Other rules that a user would notice
 - A frame that has nothing but noise fields, such as a bare address, keeps them in the key, since it
@@ -85,4 +98,8 @@ one, rules 10 to 13 take their place. Rules 3, 5, 7, 8 and 9 always bind both.
 - A few chains with no adjacent repeat still fold. `a b c b a b c` is grouped with `a b c`, because
   repeating stretches can turn either one into `a b a b c b a b c`.
 - If copies of a frame are marked differently, the culprit may be a copy that isn't in `key_frames`.
+- The whole chain is folded before a key depth applies, so higher frames decide what's a repeat. At
+  depth 3, `x a b a` is keyed by `a b a`, but `b a b a` by `b a`. Nor does a depth save any time.
+- A key doesn't say what its depth was. `main total tax` at depth 2 shares a group with `total tax`
+  at none.
 - An empty chain gets a fallback key, which is the same for all empty chains.
