@@ -17,7 +17,9 @@ import ./culprit {
   remaining_frames, remains,
 }
 import ./fold { is_increasing }
-import ./grouping { digest, digest_set, fields_at, hash_of_text, key_text, set_text }
+import ./grouping {
+  digest, digest_nearest, digest_set, fields_at, hash_of_text, key_text, nearest, set_text,
+}
 import ./identity { fields_in_key, key_fields }
 import ./loops {
   are_lowest_copies, copies_among, find_loop_copies, find_copies_among, loop_copies, lowest_copies,
@@ -51,7 +53,15 @@ pub data Report {
 
 // Applies the rules in order, so that a later one overrides an earlier one. Rules can test the
 // `noise_fields`, such as a line number, but the key leaves them out of any frame that has others.
-pub fn analyze(chain: [Frame], rules: [Rule], noise_fields: [Text] = []) -> Report {
+//
+// Unless `key_depth` is 0, the key is made from only that many of the remaining frames, which are
+// the nearest to the error once repeats are folded. It doesn't affect blame or a fallback key.
+pub fn analyze(
+  chain: [Frame],
+  rules: [Rule],
+  noise_fields: [Text] = [],
+  key_depth: Size = 0,
+) -> Report {
   claim never panics
   claim terminates
 
@@ -71,9 +81,10 @@ pub fn analyze(chain: [Frame], rules: [Rule], noise_fields: [Text] = []) -> Repo
   claim result.is_fallback == result.key.starts_with("fallback-")
   claim result.is_fallback or every at in result.key_frames { remains(result.marks, at) }
 
-  // The key is the hash of the remaining frames, or else of all of them, without noise or repeats.
-  // `key_frames` lists just the frames that went into it. proved.stet has what follows from that.
-  spec keyed_frames = fields_at(chain, keyed_positions(result.marks), noise_fields)
+  // The key is the hash of the nearest remaining frames, or else of the whole chain, without noise
+  // or repeats. `key_frames` lists just the frames that went into it. proved.stet has what follows.
+  spec candidates = fields_at(chain, keyed_positions(result.marks), noise_fields)
+  spec keyed_frames = if result.is_fallback { candidates } else { nearest(candidates, key_depth) }
   spec hex = codec.hex_of(hash_of_text(key_text(keyed_frames)))
   claim result.key == if result.is_fallback { "fallback-" + hex } else { hex }
   claim is_increasing(result.key_frames) and every at in result.key_frames { at < chain.size }
@@ -83,7 +94,7 @@ pub fn analyze(chain: [Frame], rules: [Rule], noise_fields: [Text] = []) -> Repo
   remaining = remaining_frames(marks)
   is_fallback = remaining.is_empty()
   keyed = if is_fallback { List<Size>.filled_by(chain.size, at => Size(at)) } else { remaining }
-  hashed = digest(chain, keyed, noise_fields)
+  hashed = digest_nearest(chain, keyed, noise_fields, if is_fallback { 0 } else { key_depth })
 
   // A hash can't pass for a fallback key, since "l" isn't a hex digit.
   prove hashed.hex[2] != 'l'

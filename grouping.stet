@@ -30,6 +30,12 @@ pub spec fn key_text(frames: [List<Field>]) -> [u8] {
   plain_fold(frames).flat_map(fields => written(fields))
 }
 
+// The frames that are in a key at this depth. Repeats don't count toward it, or else how deep a
+// recursion went would decide which frames are in.
+pub spec fn nearest(frames: [List<Field>], depth: Size) -> [List<Field>] {
+  if depth == 0 { frames } else { plain_fold(frames).last_items(depth) }
+}
+
 // Each of these frames once, in the order of their fields.
 pub spec fn as_set(frames: [List<Field>]) -> [List<Field>] {
   opaque
@@ -104,6 +110,41 @@ pub fn digest(chain: [Frame], positions: [Size], noise_fields: [Text]) -> Digest
 
   proof codec.hex_digits_match_bytes(hash_of_text(key_text(given)))
   Digest { hex: codec.hex(hash.digest()), frames }
+}
+
+// Like `digest`, but hashes only the last `depth` frames that folding leaves, unless `depth` is 0.
+pub fn digest_nearest(
+  chain: [Frame],
+  positions: [Size],
+  noise_fields: [Text],
+  depth: Size,
+) -> Digest {
+  proved require every at in positions { at < chain.size }
+  proved require is_increasing(positions)
+  spec wanted = nearest(fields_at(chain, positions, noise_fields), depth)
+  claim every at in result.frames { positions.has(at) }
+  claim is_increasing(result.frames)
+  claim fields_at(chain, result.frames, noise_fields) == plain_fold(wanted)
+  claim result.hex == codec.hex_of(hash_of_text(key_text(wanted)))
+  claim result.hex.size == 64 and every digit in result.hex.bytes { digit is '0'..='9' | 'a'..='f' }
+
+  whole = digest(chain, positions, noise_fields)
+  if depth == 0 or positions.size <= depth { return whole }
+
+  // If the last positions fold to the same frames, they're the ones to list, since folding the
+  // whole chain may keep higher copies.
+  last_folded = whole.frames.last_items(depth)
+  lowest = digest(chain, positions.last_items(depth), noise_fields)
+  if have_same_fields(chain, lowest.frames, last_folded, noise_fields) { return lowest }
+  digest(chain, last_folded, noise_fields)
+}
+
+fn have_same_fields(chain: [Frame], a: [Size], b: [Size], noise_fields: [Text]) -> Bool {
+  proved require (every at in a { at < chain.size }) and every at in b { at < chain.size }
+  claim result == (fields_at(chain, a, noise_fields) == fields_at(chain, b, noise_fields))
+
+  a.map(at => fields_in_key(chain[at], noise_fields))
+    == b.map(at => fields_in_key(chain[at], noise_fields))
 }
 
 // Hashes the set of the frames at these positions, and returns that in hex.

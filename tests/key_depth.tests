@@ -1,0 +1,105 @@
+// Examples of how a key depth groups errors (rules 14 to 16 in NOTES.md), as a user sees it.
+import blame { Frame, Mark, Report, Rule }
+
+import ../helpers { calls, rule_for }
+
+fn marking(functions: Str, mark: Mark) -> List<Rule> {
+  functions.words().map(function => rule_for(function, mark))
+}
+
+fn at_depth(key_depth: Size, functions: Str, rules: [Rule] = []) -> Report {
+  blame.analyze(calls(functions), rules, key_depth: key_depth)
+}
+
+fn without_depth(functions: Str, rules: [Rule] = []) -> Report {
+  blame.analyze(calls(functions), rules)
+}
+
+fn key_of(functions: Str) -> Text { without_depth(functions).key }
+
+test "errors that differ only above the nearest frames share a key" {
+  rules = marking("*", :owned)
+  chains = ["main web cart total tax", "cron invoice total tax", "main web cart quote tax"]
+  [web, cron, quote] = chains.map(chain => at_depth(2, chain, rules)) else panic("three chains")
+  expect web.key_frames == [3, 4] and web.culprit == 4 and web.key == key_of("total tax")
+  expect cron.key_frames == [2, 3] and cron.key == web.key
+  expect quote.key != web.key
+
+  expect Set.of(chains.map(chain => at_depth(1, chain, rules).key)).size == 1
+  expect Set.of(chains.map(chain => at_depth(3, chain, rules).key)).size == 3
+}
+
+test "a depth of 0, or one that covers the chain, changes nothing" {
+  report = at_depth(each(0, 3, 4, 1_000_000), "main total tax")
+  expect report == without_depth("main total tax") and report.key_frames == [0, 1, 2]
+}
+
+test "discarded frames don't count toward the depth" {
+  rules = marking("wrap log", :ignored) + marking("serve", :boundary)
+  chain = "main serve cart total wrap tax log"
+  report = at_depth(2, chain, rules)
+  expect report.boundary == 1 and report.culprit == 5
+  expect report.key_frames == [3, 5] and report.key == key_of("total tax")
+
+  deeper = at_depth(4, chain, rules)
+  expect deeper == without_depth(chain, rules) and deeper.key_frames == [2, 3, 5]
+}
+
+test "a library's callers are lumped together unless it's ignored, and are blamed either way" {
+  rules = marking("save load", :owned)
+  save = at_depth(2, "main save query send", rules)
+  expect save.culprit == 1 and save.key_frames == [2, 3]
+  expect at_depth(2, "main load query send", rules).key == save.key
+
+  ignoring = rules + marking("query send", :ignored)
+  saving = at_depth(2, "main save query send", ignoring)
+  loading = at_depth(2, "main load query send", ignoring)
+  expect saving.key_frames == [0, 1] and loading.key_frames == [0, 1]
+  expect saving.key != loading.key
+}
+
+test "a fallback key has the whole chain at any depth" {
+  rules = marking("*", :ignored)
+  for chain in ["a x", "b x"] {
+    report = at_depth(1, chain, rules)
+    expect report == without_depth(chain, rules)
+    expect report.is_fallback and report.key_frames == [0, 1]
+  }
+
+  expect at_depth(1, "a x", rules).key != at_depth(1, "b x", rules).key
+  expect at_depth(1, "", rules) == without_depth("", rules)
+}
+
+fn with_lines(functions: Str) -> List<Frame> {
+  var chain = calls(functions)
+  for at in 0..chain.size { chain[at]["line"] = "{at}" }
+  chain
+}
+
+test "the nearest frames agree apart from noise" {
+  long = with_lines("main cart total tax")
+  short = with_lines("cron total tax")
+  expect blame.analyze(long, [], ["line"], 2).key == blame.analyze(short, [], ["line"], 2).key
+  expect blame.analyze(long, [], [], 2).key != blame.analyze(short, [], [], 2).key
+}
+
+test "a recursion doesn't push its callers out of the key" {
+  copies = each(1, 2, 3, 50)
+  direct = at_depth(2, "cart total {"tax ".repeat(copies)}")
+  expect direct.key == key_of("total tax") and direct.key_frames == [1, 1 + copies]
+
+  mutual = with_lines("main cart {"walk visit ".repeat(copies)} tax")
+  expect blame.analyze(mutual, [], ["line"], 4).key == key_of("cart walk visit tax")
+}
+
+test "the key frames are among the last frames, wherever those give the same key" {
+  chain = "main a b c a b c a"
+  expect without_depth(chain).key_frames == [0, 1, 5, 6, 7]
+  expect at_depth(4, chain).key_frames == [4, 5, 6, 7]
+  expect at_depth(4, chain).key == key_of("a b c a")
+}
+
+test "frames above the nearest decide what's a repeat" {
+  expect at_depth(3, "x a b a").key == key_of("a b a")
+  expect at_depth(3, "b a b a").key == key_of("b a")
+}
