@@ -18,7 +18,7 @@ import ./culprit {
 }
 import ./fold { is_increasing }
 import ./grouping {
-  digest, digest_nearest, digest_set, fields_at, hash_of_text, key_text, nearest, set_text,
+  digest_nearest, digest_set, fields_at, hash_of_text, key_text, nearest, set_text,
 }
 import ./identity { fields_in_key, key_fields }
 import ./loops {
@@ -127,7 +127,14 @@ pub data Overflow {
 // - If only other frames are kept, it's as if `analyze` had found that just those remain.
 // - If nothing is kept, it's a fallback, whose key is "fallback-loop-" and a hash of the set of
 //   loop frames. Those are the key frames.
-pub fn analyze_overflow(chain: [Frame], rules: [Rule], noise_fields: [Text] = []) -> Overflow {
+//
+// `key_depth` only applies to a key that's made as `analyze` makes it, and not to a loop's.
+pub fn analyze_overflow(
+  chain: [Frame],
+  rules: [Rule],
+  noise_fields: [Text] = [],
+  key_depth: Size = 0,
+) -> Overflow {
   claim never panics
   claim terminates
 
@@ -151,7 +158,7 @@ pub fn analyze_overflow(chain: [Frame], rules: [Rule], noise_fields: [Text] = []
   spec in_kept = kept_positions(found.marks)
   spec in_core = in_loop.filter(at => remains(found.marks, at))
   claim are_lowest_copies(result.loop_frames, fields, in_loop)
-  claim if in_loop.is_empty() { found == analyze(chain, rules, noise_fields) }
+  claim if in_loop.is_empty() { found == analyze(chain, rules, noise_fields, key_depth) }
 
   // The three ways to report a loop, in the order that they're described above.
   spec listed = fields_at(chain, found.key_frames, noise_fields)
@@ -167,7 +174,7 @@ pub fn analyze_overflow(chain: [Frame], rules: [Rule], noise_fields: [Text] = []
       and found.key == "loop-" + hex_of_set
   }
 
-  spec kept_frames = fields_at(chain, in_kept, noise_fields)
+  spec kept_frames = nearest(fields_at(chain, in_kept, noise_fields), key_depth)
   claim if not in_loop.is_empty() and in_core.is_empty() and not in_kept.is_empty() {
     found.culprit == (owned_among(found.marks, in_kept).last() else in_kept.last())
       and is_increasing(found.key_frames)
@@ -185,7 +192,7 @@ pub fn analyze_overflow(chain: [Frame], rules: [Rule], noise_fields: [Text] = []
   copies = find_loop_copies(frames)
   loop_frames = lowest_copies(frames, copies)
   if copies.is_empty() {
-    return Overflow { loop_frames, report: analyze(chain, rules, noise_fields) }
+    return Overflow { loop_frames, report: analyze(chain, rules, noise_fields, key_depth) }
   }
 
   marks = apply_rules(chain, rules)
@@ -206,7 +213,7 @@ pub fn analyze_overflow(chain: [Frame], rules: [Rule], noise_fields: [Text] = []
     Report { key, is_fallback: false, key_frames, culprit, boundary, marks }
   } else if not kept.is_empty() {
     culprit = pick_among(marks, kept)
-    hashed = digest(chain, kept, noise_fields)
+    hashed = digest_nearest(chain, kept, noise_fields, key_depth)
     Report {
       key: hashed.hex,
       is_fallback: false,

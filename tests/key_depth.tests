@@ -1,5 +1,5 @@
 // Examples of how a key depth groups errors (rules 14 to 16 in NOTES.md), as a user sees it.
-import blame { Frame, Mark, Report, Rule }
+import blame { Frame, Mark, Overflow, Report, Rule }
 
 import ../helpers { calls, rule_for }
 
@@ -102,4 +102,45 @@ test "the key frames are among the last frames, wherever those give the same key
 test "frames above the nearest decide what's a repeat" {
   expect at_depth(3, "x a b a").key == key_of("a b a")
   expect at_depth(3, "b a b a").key == key_of("b a")
+}
+
+fn overflow_at_depth(key_depth: Size, functions: Str, rules: [Rule]) -> Overflow {
+  blame.analyze_overflow(calls(functions), rules, key_depth: key_depth)
+}
+
+fn save_into_ignored_loop() -> List<Rule> { marking("save", :owned) + marking("x y", :ignored) }
+
+test "the depth applies to the kept frames of a call into an ignored loop" {
+  web = overflow_at_depth(1, "web save {"x y ".repeat(5)}", save_into_ignored_loop())
+  expect web.loop_frames == [6, 7] and web.report.culprit == 1
+  expect web.report.key_frames == [1] and web.report.key == key_of("save")
+
+  cron = overflow_at_depth(1, "cron job save {"x y ".repeat(6)}", save_into_ignored_loop())
+  expect cron.loop_frames == [8, 9] and cron.report.culprit == 2
+  expect cron.report.key_frames == [2] and cron.report.key == web.report.key
+}
+
+test "neither repeats among the kept frames nor frames in the bottom count toward the depth" {
+  found =
+    overflow_at_depth(2, "main web save save {"x y ".repeat(9)} log", save_into_ignored_loop())
+  expect found.report.key_frames == [1, 3] and found.report.key == key_of("web save")
+}
+
+test "an overflow with no loop gets the ordinary report at its depth" {
+  found = overflow_at_depth(1, "main cart total tax", save_into_ignored_loop())
+  expect found.loop_frames.is_empty() and found.report.key_frames == [3]
+  expect found.report.key == key_of("tax")
+  expect found.report == at_depth(1, "main cart total tax", save_into_ignored_loop())
+}
+
+test "a loop's key is the same at any depth" {
+  chain = "main {"a b c ".repeat(4)}"
+  found = overflow_at_depth(1, chain, marking("*", :owned))
+  expect found == blame.analyze_overflow(calls(chain), marking("*", :owned))
+  expect found.loop_frames == [6, 7, 8] and found.report.key_frames == [6, 7, 8]
+  expect found.report.culprit == 7 and found.report.key.starts_with("loop-")
+
+  fallback = overflow_at_depth(1, chain, marking("*", :ignored))
+  expect fallback == blame.analyze_overflow(calls(chain), marking("*", :ignored))
+  expect fallback.report.key.starts_with("fallback-loop-")
 }
