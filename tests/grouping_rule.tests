@@ -1,4 +1,5 @@
-// Checks exactly when two chains share a key (rules 1, 2 and 6 in NOTES.md), as a user sees it.
+// Checks exactly when two chains share a key (rules 1, 2, 6 and 14 to 16 in NOTES.md), as a user
+// sees it.
 import blame { Condition, Frame, Mark, Report, Rule, Target }
 
 import ../helpers { calls, named, rule_for }
@@ -46,9 +47,12 @@ type LocalRules = List<LocalRule> where it.size <= 4
 
 fn LocalRule.rule(self) -> Rule { rule_for(@function.name, @mark) }
 
-fn report_on(stack: [Call], rules: [Rule]) -> Report {
-  blame.analyze(chain_of(stack), rules, noise_fields: ["line"])
+fn report_on(stack: [Call], rules: [Rule], key_depth: Size = 0) -> Report {
+  blame.analyze(chain_of(stack), rules, noise_fields: ["line"], key_depth: key_depth)
 }
+
+// No key depth, and then some that a drawn chain often exceeds.
+const key_depths: List<Size> = [0, 1, 2, 3, 4, 6]
 
 fn on_line(stack: [Call], line: Line) -> List<Call> { stack.map(call => Call { ..call, line }) }
 
@@ -85,7 +89,10 @@ test "under local rules, recursion changes no key, even at other lines" (
 ) {
   rules = local.map(rule => rule.rule())
   deeper = before + stretch + repeated(on_line(stretch, line), each(1, 2)) + after
-  expect report_on(deeper, rules).key == report_on(before + stretch + after, rules).key
+  for key_depth in key_depths {
+    expect report_on(deeper, rules, key_depth).key
+      == report_on(before + stretch + after, rules, key_depth).key
+  }
 }
 
 test "under local rules, an ignored frame only changes a fallback key" (
@@ -95,10 +102,12 @@ test "under local rules, an ignored frame only changes a fallback key" (
   local: LocalRules,
 ) {
   rules = local.map(rule => rule.rule()) + [rule_for(added.function.name, :ignored)]
-  without = report_on(before + after, rules)
-  longer = report_on(before + [added] + after, rules)
-  expect longer.is_fallback == without.is_fallback
-  expect without.is_fallback or longer.key == without.key
+  for key_depth in key_depths {
+    without = report_on(before + after, rules, key_depth)
+    longer = report_on(before + [added] + after, rules, key_depth)
+    expect longer.is_fallback == without.is_fallback
+    expect without.is_fallback or longer.key == without.key
+  }
 }
 
 // The ends of a recursion have other neighbors than its middle, and a mark for all above or below
@@ -110,8 +119,61 @@ test "under any rules, identical copies past the fifth change no key" (
   any_rules: AnyRules,
 ) {
   rules = any_rules.map(rule => rule.rule())
-  expect report_on(before + repeated(stretch, each(6, 9)) + after, rules).key
-    == report_on(before + repeated(stretch, 5) + after, rules).key
+  deeper = before + repeated(stretch, each(6, 9)) + after
+  for key_depth in key_depths {
+    expect report_on(deeper, rules, key_depth).key
+      == report_on(before + repeated(stretch, 5) + after, rules, key_depth).key
+  }
+}
+
+// The report, but with the key that the frames at these positions get as a chain of their own.
+fn keyed_by(report: Report, stack: [Call], positions: [Size]) -> Report {
+  alone = report_on(positions.map(at => stack[at]), [])
+  Report { ..report, key: alone.key, key_frames: alone.key_frames.map(at => positions[at]) }
+}
+
+// A slow model of rules 14 and 15, which only asks for reports without a key depth.
+fn model_at_depth(stack: [Call], rules: [Rule], key_depth: Size) -> Report {
+  whole = report_on(stack, rules)
+  remaining = List<Size>.filled_by(stack.size, at => Size(at)).filter(at => {
+    whole.marks[at]?.mark != :ignored
+      and whole.marks[at..].all(marking => marking?.mark != :boundary)
+  })
+
+  if key_depth == 0 or remaining.size <= key_depth { return whole }
+  as_given = keyed_by(whole, stack, remaining.last_items(key_depth))
+  folded = keyed_by(whole, stack, whole.key_frames.last_items(key_depth))
+
+  // Rule 1 only overrides the frames as they were given where they have a repeat.
+  expect as_given == folded or whole.key_frames != remaining
+  if as_given.key == folded.key { as_given } else { folded }
+}
+
+test "under any rules, the report at a key depth is the model's" (
+  stack: List<Call>,
+  any_rules: AnyRules,
+) {
+  rules = any_rules.map(rule => rule.rule())
+  for key_depth in key_depths {
+    expect report_on(stack, rules, key_depth) == model_at_depth(stack, rules, key_depth)
+  }
+}
+
+test "every chain of seven frames from three gets the model's report at every key depth" {
+  for code in 0..3.pow(7) {
+    stack = List.filled_by(7, at => Call { function: Function.all[code / 3.pow(at) % 3], line: 0 })
+    for key_depth in 1..=7 {
+      expect report_on(stack, [], key_depth) == model_at_depth(stack, [], key_depth)
+    }
+  }
+}
+
+test "nearest frames that appear nowhere else are the key, whatever repeats above them" (
+  above: List<Call>,
+) {
+  chain = chain_of(above) + calls("total tax")
+  report = blame.analyze(chain, [], ["line"], key_depth: 2)
+  expect report.key == key_of("total tax", []) and report.key_frames == [above.size, above.size + 1]
 }
 
 // The tests below show why the rule stops where it does. In each, other frames remain.

@@ -1,4 +1,4 @@
-// Checks `analyze_overflow` on drawn chains, against a slow model of rules 12 and 13 in NOTES.md
+// Checks `analyze_overflow` on drawn chains, against a slow model of rules 12 to 15 in NOTES.md
 // and against rule 10.
 import codec
 import random
@@ -93,7 +93,7 @@ fn hash_of_set(chain: [Frame], positions: [Size]) -> Text {
   codec.hex(sha256.sha256(text))
 }
 
-fn model(chain: [Frame], rules: [Rule]) -> Overflow {
+fn model(chain: [Frame], rules: [Rule], key_depth: Size) -> Overflow {
   ordinary = blame.analyze(chain, rules, noise_fields)
   all = List<Size>.filled_by(chain.size, at => Size(at))
   top = all.first_items(chain.size / 3)
@@ -101,7 +101,10 @@ fn model(chain: [Frame], rules: [Rule]) -> Overflow {
   middle = all.filter(at => not top.has(at) and not bottom.has(at))
   copies = middle.filter(at => is_among(chain, top, at) and is_among(chain, bottom, at))
   if copies.size <= middle.size - copies.size {
-    return Overflow { loop_frames: [], report: ordinary }
+    return Overflow {
+      loop_frames: [],
+      report: blame.analyze(chain, rules, noise_fields, key_depth),
+    }
   }
 
   loop_frames = lowest_of_each(chain, copies)
@@ -123,7 +126,7 @@ fn model(chain: [Frame], rules: [Rule]) -> Overflow {
     report.key_frames =
       lowest_of_each(chain, kept).filter(at => is_among(chain, core + [culprit], at))
   } else if not kept.is_empty() {
-    alone = blame.analyze(kept.map(at => chain[at]), [], noise_fields)
+    alone = blame.analyze(kept.map(at => chain[at]), [], noise_fields, key_depth)
     report.culprit = owned.last() else kept.last()
     report.key = alone.key
     report.key_frames = alone.key_frames.map(at => kept[at])
@@ -136,13 +139,19 @@ fn model(chain: [Frame], rules: [Rule]) -> Overflow {
   Overflow { loop_frames, report }
 }
 
-// Draws a chain and rules, checks what's found against the model, and returns it.
+// Draws a chain and rules, and checks what's found against the model at several key depths.
+// Returns what's found without one.
 fn check_drawn(seed: u64) -> Overflow {
   var rng = random.new(seed)
   chain = draw_rough_overflow(edit rng)
   rules = List.filled_by(rng.below(6), _ => draw_any_rule(edit rng))
   found = blame.analyze_overflow(chain, rules, noise_fields)
-  expect found == model(chain, rules)
+  expect found == model(chain, rules, 0)
+  for key_depth in 1..=3 {
+    expect blame.analyze_overflow(chain, rules, noise_fields, key_depth)
+      == model(chain, rules, key_depth)
+  }
+
   found
 }
 
@@ -173,9 +182,12 @@ fn draw_overflow(
   entry + List.filled_by(depth, at => cycle[(start + at) % cycle.size]) + helpers
 }
 
-fn key_and_blamed(chain: [Frame], rules: [Rule]) -> (Text, Text?) {
-  report = blame.analyze_overflow(chain, rules, noise_fields).report
-  (report.key, report.culprit.map(at => spelled(chain[at])))
+// The key and the frame blamed, at each key depth from 0 to 3.
+fn keys_and_blamed(chain: [Frame], rules: [Rule]) -> List<(Text, Text?)> {
+  List.filled_by(4, key_depth => {
+    report = blame.analyze_overflow(chain, rules, noise_fields, key_depth).report
+    (report.key, report.culprit.map(at => spelled(chain[at])))
+  })
 }
 
 test "under local rules, a cycle's depth and ends change neither the key nor the blame" (
@@ -185,11 +197,11 @@ test "under local rules, a cycle's depth and ends change neither the key nor the
   rules = List.filled_by(rng.below(6), _ => draw_local_rule(edit rng))
   cycle = draw_frames(edit rng, 1 + rng.below(5))
   entry = draw_frames(edit rng, rng.below(5))
-  expected = key_and_blamed(draw_overflow(edit rng, entry, cycle, rules), rules)
-  expect key_and_blamed(draw_overflow(edit rng, entry, cycle, rules), rules) == expected
+  expected = keys_and_blamed(draw_overflow(edit rng, entry, cycle, rules), rules)
+  expect keys_and_blamed(draw_overflow(edit rng, entry, cycle, rules), rules) == expected
 
   if blame.analyze(cycle, rules).marks.any(marking => marking?.mark == :owned) {
     other_entry = draw_frames(edit rng, rng.below(5))
-    expect key_and_blamed(draw_overflow(edit rng, other_entry, cycle, rules), rules) == expected
+    expect keys_and_blamed(draw_overflow(edit rng, other_entry, cycle, rules), rules) == expected
   }
 }
