@@ -38,7 +38,11 @@ fn main() {
     limits = tasks.Limits { cpu: :total(cpu_limit) }
     _ = tasks.isolated(
       limits: limits,
-      () => (blame.analyze(chain, []).key, blame.analyze_overflow(chain, []).report.key),
+      () => (
+        blame.analyze(chain, []).key,
+        blame.analyze(chain, [], key_depth: piece_size).key,
+        blame.analyze_overflow(chain, []).report.key,
+      ),
     ) catch tasks.StopReport(_) {
       fail TooSlow { seed }
     }

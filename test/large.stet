@@ -3,7 +3,8 @@ import blame { Frame, Report, Rule }
 
 const million = 1_000_000
 
-// README.md promises about a second for each of these chains. The rest is for a slow machine.
+// README.md promises a few seconds at most for each of these chains. The rest is for a slow
+// machine.
 const time_limit = 30s
 
 data Failed { check: Text }
@@ -11,7 +12,7 @@ data Failed { check: Text }
 fn frame(function: Str) -> Frame { Map.of_pairs([("function", function)]) }
 
 // A chain whose frames are named for these numbers, between a `main` and a `raise`.
-fn analyze(numbers: [Int]) -> Report {
+fn analyze(numbers: [Int], key_depth: Size = 0) -> Report {
   chain = [frame("main")] + numbers.map(number => frame("f{number}")) + [frame("raise")]
   rules = [
     // These match at nearly every frame, so marking once for each match would take hours.
@@ -21,7 +22,7 @@ fn analyze(numbers: [Int]) -> Report {
   ]
 
   began = Clock.monotonic()
-  report = blame.analyze(chain, rules)
+  report = blame.analyze(chain, rules, key_depth: key_depth)
   took = Clock.monotonic() - began
   check("{chain.size} frames take under {time_limit}, and not {took}", took < time_limit)
   report
@@ -44,10 +45,16 @@ fn main() {
     deep = analyze(List.filled_by(million, at => at % period))
     check("a cycle of {period} folds", deep.key == shallow.key and not deep.is_fallback)
     check("the bottom of a cycle of {period} is blamed", deep.culprit == million)
+
+    near = analyze(List.filled_by(million, at => at % period), key_depth: 2)
+    check("it folds at a key depth", near.key == analyze(List.filled_by(period, at => at), 2).key)
   }
 
   different = analyze(List.filled_by(million, at => at))
   check("different frames are all kept", different.key_frames.size == million + 1)
+
+  nearest = analyze(List.filled_by(million, at => at), key_depth: million)
+  check("a key depth leaves out only `main`", nearest.key_frames == different.key_frames[1..])
 
   // Each turn of this cycle closes a stretch that reaches through the lower half of `below`.
   below = unfoldable(19)

@@ -18,9 +18,9 @@ fn cycle(period: Int, depth: Int) -> List<Frame> {
   List.filled_by(depth, at => frame("f{at % period}"))
 }
 
-fn analyze(chain: [Frame], rules: [Rule]) -> Overflow {
+fn analyze(chain: [Frame], rules: [Rule], key_depth: Size = 0) -> Overflow {
   began = Clock.monotonic()
-  found = blame.analyze_overflow(chain, rules)
+  found = blame.analyze_overflow(chain, rules, key_depth: key_depth)
   took = Clock.monotonic() - began
   check("{chain.size} frames take under {time_limit}, and not {took}", took < time_limit)
   found
@@ -50,6 +50,9 @@ fn main() {
 
   saved = analyze([frame("save")] + cycle(100, million), [ignored]).report
   check("a call into an ignored loop is keyed", saved.key == blame.analyze([frame("save")], []).key)
+
+  called = analyze([frame("web"), frame("save")] + cycle(100, million), [ignored], key_depth: 1)
+  check("a key depth leaves out its caller", called.report.key == saved.key)
 
   different = analyze(cycle(million, million), [])
   check("different frames have no loop", different.loop_frames.is_empty())
