@@ -9,7 +9,8 @@ import ./identity {
   Field, a_frame_reads_back, fields_in_key, identity, key_fields, write_fields, written,
 }
 import ./repeats {
-  direction_changes_nothing, has_same_letters, plain_fold, renaming_changes_nothing,
+  direction_changes_nothing, fold_a_stretch, folding_shortens, has_same_letters, plain_fold,
+  renaming_changes_nothing, stretch_is_folded,
 }
 import ./rules { Frame }
 
@@ -121,19 +122,22 @@ pub fn digest_nearest(
 ) -> Digest {
   proved require every at in positions { at < chain.size }
   proved require is_increasing(positions)
-  spec wanted = nearest(fields_at(chain, positions, noise_fields), depth)
+  spec given = fields_at(chain, positions, noise_fields)
+  spec wanted = nearest(given, depth)
   claim every at in result.frames { positions.has(at) }
   claim is_increasing(result.frames)
   claim fields_at(chain, result.frames, noise_fields) == plain_fold(wanted)
   claim result.hex == codec.hex_of(hash_of_text(key_text(wanted)))
   claim result.hex.size == 64 and every digit in result.hex.bytes { digit is '0'..='9' | 'a'..='f' }
 
+  proof the_nearest_are_folded(given, depth)
   whole = digest(chain, positions, noise_fields)
   if depth == 0 or positions.size <= depth { return whole }
 
   // If the last positions fold to the same frames, they're the ones to list, since folding the
   // whole chain may keep higher copies.
   last_folded = whole.frames.last_items(depth)
+  prove fields_at(chain, last_folded, noise_fields) == wanted
   lowest = digest(chain, positions.last_items(depth), noise_fields)
   if have_same_fields(chain, lowest.frames, last_folded, noise_fields) { return lowest }
   digest(chain, last_folded, noise_fields)
@@ -182,6 +186,17 @@ pub fn digest_set(chain: [Frame], positions: [Size], noise_fields: [Text]) -> Te
   }
 
   codec.hex(hash.digest())
+}
+
+// Folding the nearest frames again leaves them as they are, and short chains lose none.
+proof fn the_nearest_are_folded(frames: [List<Field>], depth: Size) {
+  claim depth == 0 or plain_fold(nearest(frames, depth)) == nearest(frames, depth)
+  claim if frames.size <= depth { plain_fold(nearest(frames, depth)) == plain_fold(frames) }
+
+  folded = plain_fold(frames)
+  fold_a_stretch([], frames, [])
+  folding_shortens(frames)
+  stretch_is_folded(folded, max(folded.size - depth, 0), folded.size)
 }
 
 // Folding the frames' texts from the bottom up keeps the frames that a plain folding does.

@@ -1,5 +1,5 @@
-// The rules that compare two calls of `analyze` or of `analyze_overflow`. The package's users can't
-// import this file.
+// The rules that compare two calls of `analyze` or of `analyze_overflow`. Each holds at any key
+// depth, including 0, which is none. The package's users can't import this file.
 
 part proofs/cycles, proofs/laws, proofs/local, proofs/noise, proofs/overflow_keys
 
@@ -10,7 +10,9 @@ import ./culprit {
   is_first, is_loop_culprit, kept_positions, keyed_positions, owned_among, remaining_positions,
   remains,
 }
-import ./grouping { as_set, fields_at, hash_of_text, key_text, same_frames_same_text, set_text }
+import ./grouping {
+  as_set, fields_at, hash_of_text, key_text, nearest, same_frames_same_text, set_text,
+}
 import ./identity {
   Field, a_frame_reads_back, agree, key_fields, same_fields_exactly_when_agreeing, written,
 }
@@ -28,6 +30,17 @@ spec fn keyed(chain: [Frame], report: Report, noise_fields: [Text]) -> [List<Fie
   fields_at(chain, keyed_positions(report.marks), noise_fields)
 }
 
+// Those of them that are in the key at this depth.
+spec fn in_key(
+  chain: [Frame],
+  report: Report,
+  noise_fields: [Text],
+  key_depth: Size,
+) -> [List<Field>] {
+  frames = keyed(chain, report, noise_fields)
+  if report.is_fallback { frames } else { nearest(frames, key_depth) }
+}
+
 // Chains whose remaining frames agree get the same key, however many times a stretch repeats, and
 // whichever rules each was given. If no frame of either remains, that holds of the whole chains.
 pub proof fn agreeing_chains_share_a_key(
@@ -36,9 +49,10 @@ pub proof fn agreeing_chains_share_a_key(
   b: [Frame],
   rules_b: [Rule],
   noise_fields: [Text],
+  key_depth: Size,
 ) {
-  spec first = analyze(a, rules_a, noise_fields)
-  spec second = analyze(b, rules_b, noise_fields)
+  spec first = analyze(a, rules_a, noise_fields, key_depth)
+  spec second = analyze(b, rules_b, noise_fields, key_depth)
   spec frames_a = keyed(a, first, noise_fields)
   spec frames_b = keyed(b, second, noise_fields)
   claim if first.is_fallback == second.is_fallback and differ_only_by_repeats(frames_a, frames_b) {
@@ -48,18 +62,20 @@ pub proof fn agreeing_chains_share_a_key(
   folds_alike_exactly_by_repeats(frames_a, frames_b)
 }
 
-// No other chains are lumped together, short of two different texts that have the same SHA-256.
+// Chains are only lumped together if the frames in their keys agree in that way, short of two
+// different texts that have the same SHA-256.
 pub proof fn other_chains_are_kept_apart(
   a: [Frame],
   rules_a: [Rule],
   b: [Frame],
   rules_b: [Rule],
   noise_fields: [Text],
+  key_depth: Size,
 ) {
-  spec first = analyze(a, rules_a, noise_fields)
-  spec second = analyze(b, rules_b, noise_fields)
-  spec frames_a = keyed(a, first, noise_fields)
-  spec frames_b = keyed(b, second, noise_fields)
+  spec first = analyze(a, rules_a, noise_fields, key_depth)
+  spec second = analyze(b, rules_b, noise_fields, key_depth)
+  spec frames_a = in_key(a, first, noise_fields, key_depth)
+  spec frames_b = in_key(b, second, noise_fields, key_depth)
   claim if first.key == second.key and not collide(key_text(frames_a), key_text(frames_b)) {
     first.is_fallback == second.is_fallback and differ_only_by_repeats(frames_a, frames_b)
   }
@@ -91,20 +107,22 @@ pub proof fn recursion_changes_no_key(
   after: [Frame],
   rules: [Rule],
   noise_fields: [Text],
+  key_depth: Size,
 ) {
   require are_local(rules)
   require identical(shallow, before + stretch + after)
   require identical(deep, before + stretch + stretch + after)
-  claim analyze(deep, rules, noise_fields).key == analyze(shallow, rules, noise_fields).key
+  claim analyze(deep, rules, noise_fields, key_depth).key
+    == analyze(shallow, rules, noise_fields, key_depth).key
 
-  keyed_locally(shallow, analyze(shallow, rules, noise_fields), rules, noise_fields)
-  keyed_locally(deep, analyze(deep, rules, noise_fields), rules, noise_fields)
+  keyed_locally(shallow, analyze(shallow, rules, noise_fields, key_depth), rules, noise_fields)
+  keyed_locally(deep, analyze(deep, rules, noise_fields, key_depth), rules, noise_fields)
   a_repeat_stays_a_repeat(
     judged(before, rules, noise_fields),
     judged(stretch, rules, noise_fields),
     judged(after, rules, noise_fields),
   )
-  agreeing_chains_share_a_key(deep, rules, shallow, rules, noise_fields)
+  agreeing_chains_share_a_key(deep, rules, shallow, rules, noise_fields, key_depth)
 }
 
 // Under local rules, taking out an ignored frame changes no key but a fallback one.
@@ -114,11 +132,12 @@ pub proof fn an_ignored_frame_changes_no_key(
   at: Size,
   rules: [Rule],
   noise_fields: [Text],
+  key_depth: Size,
 ) {
   require are_local(rules), at < longer.size, identical(shorter, longer[..at] + longer[at + 1..])
 
-  spec with_it = analyze(longer, rules, noise_fields)
-  spec without_it = analyze(shorter, rules, noise_fields)
+  spec with_it = analyze(longer, rules, noise_fields, key_depth)
+  spec without_it = analyze(shorter, rules, noise_fields, key_depth)
   claim if with_it.marks[at]?.mark == :ignored {
     with_it.is_fallback == without_it.is_fallback
       and (with_it.is_fallback or with_it.key == without_it.key)
@@ -153,12 +172,18 @@ spec fn avoid(conditions: [Condition], fields: [Text]) -> Bool {
 }
 
 // Under any rules that don't test it, noise changes neither a mark nor the key.
-pub proof fn noise_changes_no_key(a: [Frame], b: [Frame], rules: [Rule], noise_fields: [Text]) {
+pub proof fn noise_changes_no_key(
+  a: [Frame],
+  b: [Frame],
+  rules: [Rule],
+  noise_fields: [Text],
+  key_depth: Size,
+) {
   require never_test(rules, noise_fields)
   require a.size == b.size, every at in 0..a.size { agree(a[at], b[at], noise_fields) }
 
-  spec first = analyze(a, rules, noise_fields)
-  spec second = analyze(b, rules, noise_fields)
+  spec first = analyze(a, rules, noise_fields, key_depth)
+  spec second = analyze(b, rules, noise_fields, key_depth)
   claim first.marks == second.marks, first.key == second.key
 
   marked_alike(a, first.marks, b, second.marks, rules, noise_fields)
@@ -174,9 +199,10 @@ pub proof fn other_overflows_are_kept_apart(
   b: [Frame],
   rules_b: [Rule],
   noise_fields: [Text],
+  key_depth: Size,
 ) {
-  spec first = analyze_overflow(a, rules_a, noise_fields).report
-  spec second = analyze_overflow(b, rules_b, noise_fields).report
+  spec first = analyze_overflow(a, rules_a, noise_fields, key_depth).report
+  spec second = analyze_overflow(b, rules_b, noise_fields, key_depth).report
   spec frames_a = fields_at(a, first.key_frames, noise_fields)
   spec frames_b = fields_at(b, second.key_frames, noise_fields)
   spec text_a = hashed(first.key, frames_a).flat_map(fields => written(fields))
@@ -186,8 +212,8 @@ pub proof fn other_overflows_are_kept_apart(
   }
 
   if first.key == second.key and not collide(text_a, text_b) {
-    a_key_ends_with_its_hash(a, rules_a, noise_fields)
-    a_key_ends_with_its_hash(b, rules_b, noise_fields)
+    a_key_ends_with_its_hash(a, rules_a, noise_fields, key_depth)
+    a_key_ends_with_its_hash(b, rules_b, noise_fields, key_depth)
     codec.hex_round_trip(hash_of_text(text_a))
     codec.hex_round_trip(hash_of_text(text_b))
     frames_read_back(hashed(first.key, frames_a), hashed(second.key, frames_b))
@@ -248,6 +274,7 @@ pub proof fn a_cycle_has_one_key_and_culprit(
   cycle: [Frame],
   rules: [Rule],
   noise_fields: [Text],
+  key_depth: Size,
 ) {
   spec turn = judged(cycle, rules, noise_fields)
   spec above_a = judged(entry_a, rules, noise_fields)
@@ -258,12 +285,14 @@ pub proof fn a_cycle_has_one_key_and_culprit(
   require overflows(judged(b, rules, noise_fields), above_b, turn)
   require above_a == above_b or any frame in turn { frame.mark == :owned }
 
-  spec first = analyze_overflow(a, rules, noise_fields).report
-  spec second = analyze_overflow(b, rules, noise_fields).report
+  spec first = analyze_overflow(a, rules, noise_fields, key_depth).report
+  spec second = analyze_overflow(b, rules, noise_fields, key_depth).report
   claim first.key == second.key
   claim blamed_fields(a, first, noise_fields) == blamed_fields(b, second, noise_fields)
 
-  reported_by_its_cycle(a, above_a, turn, rules, noise_fields)
-  reported_by_its_cycle(b, above_b, turn, rules, noise_fields)
-  if above_a != above_b { an_owned_cycle_ignores_its_entry(above_a, above_b, turn) }
+  reported_by_its_cycle(a, above_a, turn, rules, noise_fields, key_depth)
+  reported_by_its_cycle(b, above_b, turn, rules, noise_fields, key_depth)
+  if above_a != above_b {
+    an_owned_cycle_ignores_its_entry(above_a, above_b, turn, key_depth)
+  }
 }

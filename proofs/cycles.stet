@@ -35,21 +35,27 @@ spec fn blame_for(entry: [Judged], cycle: [Judged]) -> List<Field>? {
   if staying(entry).last() is some(lowest) { lowest.fields } else { none }
 }
 
-spec fn key_for(entry: [Judged], cycle: [Judged]) -> [u8] {
+spec fn key_for(entry: [Judged], cycle: [Judged], key_depth: Size) -> [u8] {
   opaque
 
   blamed = blame_for(entry, cycle)
     else return "fallback-loop-" + codec.hex_of(hash_of_text(set_text(fields_of(cycle))))
   if unignored(cycle).is_empty() {
-    codec.hex_of(hash_of_text(key_text(fields_of(staying(entry)))))
+    codec.hex_of(hash_of_text(key_text(nearest(fields_of(staying(entry)), key_depth))))
   } else {
     "loop-" + codec.hex_of(hash_of_text(set_text(fields_of(unignored(cycle)) + [blamed])))
   }
 }
 
-proof fn an_owned_cycle_ignores_its_entry(a: [Judged], b: [Judged], cycle: [Judged]) {
+proof fn an_owned_cycle_ignores_its_entry(
+  a: [Judged],
+  b: [Judged],
+  cycle: [Judged],
+  key_depth: Size,
+) {
   require any frame in cycle { frame.mark == :owned }
-  claim blame_for(a, cycle) == blame_for(b, cycle), key_for(a, cycle) == key_for(b, cycle)
+  claim blame_for(a, cycle) == blame_for(b, cycle),
+    key_for(a, cycle, key_depth) == key_for(b, cycle, key_depth)
 
   prove not owned(cycle).is_empty() and not unignored(cycle).is_empty()
 }
@@ -259,14 +265,15 @@ proof fn reported_by_its_cycle(
   cycle: [Judged],
   rules: [Rule],
   noise_fields: [Text],
+  key_depth: Size,
 ) {
   spec frames = judged(chain, rules, noise_fields)
 
   require are_local(rules), overflows(frames, entry, cycle)
 
-  spec found = analyze_overflow(chain, rules, noise_fields)
+  spec found = analyze_overflow(chain, rules, noise_fields, key_depth)
   spec report = found.report
-  claim report.key == key_for(entry, cycle)
+  claim report.key == key_for(entry, cycle, key_depth)
   claim blamed_fields(chain, report, noise_fields) == blame_for(entry, cycle)
 
   marks = report.marks
@@ -288,7 +295,7 @@ proof fn reported_by_its_cycle(
     what_is_kept(frames, marks, entry, cycle)
   }
 
-  unfold key_for(entry, cycle)
+  unfold key_for(entry, cycle, key_depth)
   if kept.is_empty() {
     prove blame_for(entry, cycle) is none by { unfold blame_for(entry, cycle) }
     lowest_copies_are_the_same_frames(frames, report.key_frames, copies)

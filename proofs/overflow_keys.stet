@@ -2,8 +2,13 @@
 
 part of proved
 
-proof fn a_key_ends_with_its_hash(chain: [Frame], rules: [Rule], noise_fields: [Text]) {
-  spec report = analyze_overflow(chain, rules, noise_fields).report
+proof fn a_key_ends_with_its_hash(
+  chain: [Frame],
+  rules: [Rule],
+  noise_fields: [Text],
+  key_depth: Size,
+) {
+  spec report = analyze_overflow(chain, rules, noise_fields, key_depth).report
   spec frames = hashed(report.key, fields_at(chain, report.key_frames, noise_fields))
   spec hash = hash_of_text(frames.flat_map(fields => written(fields)))
   claim report.key.size >= 64 and report.key[report.key.size - 64..] == codec.hex_of(hash)

@@ -58,7 +58,7 @@ proof fn joined_is_shortest<Letter: Exact>(head: [Letter], tail: [Letter], other
   if not head.is_prefix_of(tail) { joined_is_shortest(head[1..], tail, other[1..]) }
 }
 
-proof fn folding_shortens<Letter: Exact>(word: [Letter]) {
+pub proof fn folding_shortens<Letter: Exact>(word: [Letter]) {
   claim plain_fold(word).size < word.size or is_folded(word)
   decreases word.size
 
