@@ -1,7 +1,7 @@
 // The rules that compare two calls of `analyze` or of `analyze_overflow`. Each holds at any key
 // depth, including 0, which is none. The package's users can't import this file.
 
-part proofs/cycles, proofs/laws, proofs/local, proofs/noise, proofs/overflow_keys
+part proofs/cycles, proofs/depth, proofs/laws, proofs/local, proofs/noise, proofs/overflow_keys
 
 import codec
 
@@ -294,5 +294,101 @@ pub proof fn a_cycle_has_one_key_and_culprit(
   reported_by_its_cycle(b, above_b, turn, rules, noise_fields, key_depth)
   if above_a != above_b {
     an_owned_cycle_ignores_its_entry(above_a, above_b, turn, key_depth)
+  }
+}
+
+// The key at a depth is the one that the nearest frames get as a chain of their own, with no rules
+// and no depth. So errors that have the same nearest frames share it.
+pub proof fn the_nearest_frames_make_the_key(
+  chain: [Frame],
+  rules: [Rule],
+  alone: [Frame],
+  noise_fields: [Text],
+  key_depth: Size,
+) {
+  spec report = analyze(chain, rules, noise_fields, key_depth)
+  spec folded = plain_fold(keyed(chain, report, noise_fields))
+  spec frames = alone.map(frame => key_fields(frame, noise_fields))
+  claim if key_depth > 0 and not report.is_fallback and frames == folded.last_items(key_depth) {
+    report.key == analyze(alone, [], noise_fields).key
+  }
+
+  all_remain_without_rules(alone, noise_fields)
+}
+
+// Errors only share a key if their key frames are the same, short of two different texts that have
+// the same SHA-256. That holds even if each was given its own depth.
+pub proof fn other_key_frames_are_kept_apart(
+  a: [Frame],
+  rules_a: [Rule],
+  depth_a: Size,
+  b: [Frame],
+  rules_b: [Rule],
+  depth_b: Size,
+  noise_fields: [Text],
+) {
+  spec first = analyze(a, rules_a, noise_fields, depth_a)
+  spec second = analyze(b, rules_b, noise_fields, depth_b)
+  spec frames_a = fields_at(a, first.key_frames, noise_fields)
+  spec frames_b = fields_at(b, second.key_frames, noise_fields)
+  spec text_a = frames_a.flat_map(fields => written(fields))
+  spec text_b = frames_b.flat_map(fields => written(fields))
+  claim if first.key == second.key and not collide(text_a, text_b) { frames_a == frames_b }
+
+  if first.key == second.key and not collide(text_a, text_b) {
+    hash_a = hash_of_text(text_a)
+    hash_b = hash_of_text(text_b)
+    a_key_reads_back(first.key, first.is_fallback, hash_a, second.is_fallback, hash_b)
+    frames_read_back(frames_a, frames_b)
+  }
+}
+
+spec fn differ_only_in_key(a: Report, b: Report) -> Bool {
+  a.culprit == b.culprit
+    and a.marks == b.marks
+    and a.boundary == b.boundary
+    and a.is_fallback == b.is_fallback
+}
+
+// A key depth changes only a key and its frames, so it never changes which frame is blamed. It
+// changes nothing in a fallback, or if it covers all the frames that remain.
+pub proof fn a_depth_changes_only_the_key(
+  chain: [Frame],
+  rules: [Rule],
+  noise_fields: [Text],
+  key_depth: Size,
+) {
+  spec whole = analyze(chain, rules, noise_fields)
+  spec near = analyze(chain, rules, noise_fields, key_depth)
+  claim differ_only_in_key(near, whole)
+  claim if whole.is_fallback or remaining_positions(whole.marks).size <= key_depth { near == whole }
+}
+
+// The same goes for an overflow, and there it changes neither the loop nor a key that's made from
+// it.
+pub proof fn a_depth_changes_only_an_ordinary_key(
+  chain: [Frame],
+  rules: [Rule],
+  noise_fields: [Text],
+  key_depth: Size,
+) {
+  spec whole = analyze_overflow(chain, rules, noise_fields)
+  spec near = analyze_overflow(chain, rules, noise_fields, key_depth)
+  claim near.loop_frames == whole.loop_frames and differ_only_in_key(near.report, whole.report)
+  claim if whole.report.is_fallback or whole.report.key.starts_with("loop-") { near == whole }
+
+  a_depth_changes_only_the_key(chain, rules, noise_fields, key_depth)
+  only_a_core_has_a_loop_key(chain, rules, noise_fields)
+  fields = chain.map(frame => key_fields(frame, noise_fields))
+  marks = whole.report.marks
+  prove near.report.marks == marks
+  if not loop_copies(fields).filter(at => remains(marks, at)).is_empty() {
+    prove near == whole
+  } else if loop_copies(fields).is_empty() {
+    prove if whole.report.is_fallback { near == whole }
+  } else if kept_positions(marks).is_empty() {
+    prove near == whole
+  } else {
+    prove not whole.report.is_fallback
   }
 }
