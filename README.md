@@ -54,7 +54,7 @@ next one literal, so double the ones in a Windows path. Case matters.
 ## The report
 | Field | What it holds |
 |-|-|
-| `key` | A SHA-256 of the frames that remain, without their noise fields, and with repeats folded. |
+| `key` | A SHA-256 of the frames that remain, without their noise fields, and with repeats folded. A key depth keeps only the nearest of them. |
 | `is_fallback` | True if no frame remains. The key is then made from the whole chain, and begins with `fallback-`. |
 | `key_frames` | The positions of the frames in the key. |
 | `culprit` | The position of the lowest owned frame that remains, or else of the lowest that remains, or none. |
@@ -63,7 +63,8 @@ next one literal, so double the ones in a Windows path. Case matters.
 
 Repeats may be of any length, and may be nested or overlap. Two chains share a key if repeating and
 unrepeating stretches can turn the remaining frames of one into those of the other, and otherwise
-they don't. So `a b a b c` is grouped with `a b c`, but `a b a c` isn't.
+they don't, unless you give a key depth. So `a b a b c` is grouped with `a b c`, but `a b a c`
+isn't.
 
 Which frames remain is up to your rules. A rule is *local* if it tests no neighbor and marks only
 the frame that it matches. If all of yours are, the depth of a recursion never changes the key.
@@ -74,6 +75,45 @@ At worst, the time grows with the chain's length times the number of different f
 ten rules, a million frames take about a second if only a few hundred are different. But 50,000
 different frames that all come back once take 2.3 seconds, and twice as many take four times as
 long. Limit the length of a chain from a stranger.
+
+## Key depth
+One bug gets a key for every way in. To group it by the frames that are nearest the error, give
+either analysis a `key_depth`, which is a whole number. The default is 0, which leaves none out.
+
+```stet
+import local/blame { Frame }
+
+fn calls(functions: Str) -> List<Frame> {
+  functions.words().map(function => Map<Text, Text>.of_pairs([("function", function)]))
+}
+
+fn main() {
+  web = blame.analyze(calls("main web cart total tax"), [], key_depth: 2)
+  Console.print("{web.key_frames}")  // [3, 4]
+
+  cron = blame.analyze(calls("cron invoice total tax"), [], key_depth: 2)
+  Console.print("{cron.key == web.key}")  // true
+
+  // A recursion doesn't use up the depth.
+  deep = blame.analyze(calls("cron invoice total tax tax tax"), [], key_depth: 2)
+  Console.print("{deep.key == web.key}")  // true
+}
+```
+
+With a depth of N, the key is the one that the N nearest remaining frames get as a chain of their
+own. Discarded frames don't count toward N, and nor do repeats, which are folded first. `key_frames`
+lists just the frames in the key, by their positions in the whole chain. If N or fewer frames
+remain, the depth changes nothing.
+
+The marks, the boundary and the culprit never depend on the depth, so the culprit may be above the
+key's frames. Nor does a fallback key, or an overflow's loop or `loop-` key.
+
+**A small depth lumps together the callers of a library, unless a rule ignores that library.** At
+depth 2, `main save query send` shares a key with `main load query send`. If `query` and `send` are
+ignored, their keys differ.
+
+The whole chain is still folded, so a depth saves no time, and one that's nearly as long as the
+chain can double it.
 
 ## Stack overflows
 An overflow stops wherever room runs out, often in a helper, and its chain may be cut at the top, so
@@ -113,7 +153,7 @@ kept middle copies of loop frames. The first row that applies gives the rest of 
 | If | `culprit` | `key` | `key_frames` |
 |-|-|-|-|
 | There's a core | Its first owned frame, or else the lowest owned frame that's kept, or else its first frame | `loop-` and a SHA-256 of the set of the core's frames and the culprit | The lowest kept copy of each, in order |
-| Other frames are kept, as when your code calls into an ignored loop | As from `analyze`, if only the kept frames remained | Likewise | Likewise |
+| Other frames are kept, as when your code calls into an ignored loop | As from `analyze` at the same key depth, if only the kept frames remained | Likewise | Likewise |
 | Nothing is kept, so `is_fallback` is true | None | `fallback-loop-` and a SHA-256 of the set of loop frames | `loop_frames` |
 
 "First" goes by the fields that are in the key, in order of name. Names and values are compared in
@@ -138,15 +178,17 @@ Proved of every call of `analyze`, by the claims in blame.stet:
   a frame remains.
 - The flag and the `fallback-` prefix appear exactly when no frame remains.
 - The key is the hash of the remaining frames, or else of the whole chain, without their noise and
-  folded to their one shortest form. So it depends on nothing else, such as the machine or the
-  order of a frame's fields.
+  folded to their one shortest form. With a key depth of N, it's the hash of that form's last N
+  frames, unless it's a fallback. So it depends on nothing else, such as the machine or the order of
+  a frame's fields.
 - `key_frames` lists the frames that were hashed, in order. None is a discarded one, unless the key
   is a fallback.
 
-Proved of any two calls of `analyze` with the same noise fields, in proved.stet:
+Proved of any two calls of `analyze` with the same noise fields and key depth, in proved.stet:
 - Chains whose remaining frames differ only by repeats and noise get the same key, whatever the
   rules. If nothing remains of either, the same goes for their whole chains.
-- No other chains get the same key, unless two different texts have the same SHA-256.
+- No other chains get the same key, unless two different texts have the same SHA-256. With a key
+  depth, that covers only the frames in the key.
 - Under local rules, another copy of a stretch never changes the key, and an ignored frame can only
   change a fallback key.
 - If no rule tests a noise field, chains that differ only in noise get the same marks and key. A
@@ -159,12 +201,20 @@ Proved of `analyze_overflow`, in the same two files:
   unless the report is a fallback.
 - The loop, the culprit, the key and the key frames are the ones described above, except that in the
   table's second row, which copies are listed is only tested. "First" is Stet's `<` on the fields.
-- With the same noise fields, two overflows only share a key if their key frames are the same set,
-  unless two different texts have the same SHA-256.
+- With the same noise fields and key depth, two overflows only share a key if their key frames are
+  the same set, unless two different texts have the same SHA-256.
 - Suppose that the rules are local, each part holds a whole turn of a cycle, the middle holds
   nothing else, and no boundary follows the cycle. Then neither its depth nor where it stopped
   changes the key or the frame blamed. If it has an owned frame, nor does where it was entered or
   cut. The turns have to be marked alike, which matters only if a rule tests a noise field.
+
+Proved of a key depth, in proved.stet:
+- In either analysis, it never changes the culprit, the marks, the boundary or the loop's list, or
+  anything in a report whose key is a fallback or a `loop-` key.
+- In `analyze`, it changes nothing if it covers all the frames that remain. Any key but a fallback
+  is the one that the nearest frames, after folding, get as a chain of their own.
+- With the same noise fields, two calls of `analyze` only share a key if their key frames agree,
+  even at different depths, unless two different texts have the same SHA-256.
 
 The proofs rely on what Stet's libraries claim, and those tie the hash to the SHA-256 standard for
 under 2^60 bytes. The lemmas are in proofs/, and a reader can skip them.
@@ -173,6 +223,8 @@ Only tested:
 - What `*`, `?` and `\` match in a pattern. Short patterns are all compared with a plain model.
 - Under rules that aren't local, five identical copies of a stretch get the same key as any more.
 - Where frames are folded, `key_frames` has the lowest copy of each, and not just an agreeing one.
+- At a key depth of N, the key frames are among the last N that remain, wherever those alone give
+  the same key. Drawn chains are compared with a plain model at several depths.
 - `<` orders fields by their bytes, as "first" needs. Drawn overflows are also compared with a
   plain model.
 - Stored keys stay valid. The proofs would follow a change to both the hashed text and its
