@@ -67,9 +67,9 @@ they don't, unless you give a key depth. So `a b a b c` is grouped with `a b c`,
 isn't.
 
 Which frames remain is up to your rules. A rule is *local* if it tests no neighbor and marks only
-the frame that it matches. If all of yours are, the depth of a recursion never changes the key.
-Others can leave different frames at different depths: a rule that ignores `w` just below `main`
-leaves `main x` of `main w x`, but `main w x` of `main w w x`.
+the frame that it matches. If all of yours are, and none tests a noise field, the depth of a
+recursion never changes the key. Others can leave different frames at different depths: a rule that
+ignores `w` just below `main` leaves `main x` of `main w x`, but `main w x` of `main w w x`.
 
 At worst, the time grows with the chain's length times the number of different frames in it. With
 ten rules, a million frames take about a second if only a few hundred are different. But 50,000
@@ -169,55 +169,59 @@ With ten rules, a million frames take about a second if there's a core or nothin
 many are different. Otherwise the frames are folded, so what's said above of the time applies.
 
 ## What's proved and what's tested
-Proved of every call of `analyze`, by the claims in blame.stet:
-- It ends and doesn't panic, though it can still run out of memory.
-- Each frame has the mark of the last rule that reached it, and the report names that rule. That
-  covers conditions, neighbors and targets, but takes a pattern's meaning from Stet's `glob`.
-- An ignored frame is never blamed, and nor is a boundary or a frame above one.
-- The culprit and the boundary are the ones that the table describes, so there's a culprit whenever
-  a frame remains.
-- The flag and the `fallback-` prefix appear exactly when no frame remains.
-- The key is the hash of the remaining frames, or else of the whole chain, without their noise and
-  folded to their one shortest form. With a key depth of N, it's the hash of that form's last N
-  frames, unless it's a fallback. So it depends on nothing else, such as the machine or the order of
-  a frame's fields.
-- `key_frames` lists the frames that were hashed, in order. None is a discarded one, unless the key
-  is a fallback.
+The claims are in blame.stet and proved.stet. A reader can skip their lemmas, in proofs/. Three
+limits apply throughout:
+- Where two calls are compared, they have the same noise fields. They have the same key depth too,
+  except where a line says otherwise.
+- Keys are only kept apart as long as no two different texts have the same SHA-256.
+- A frame that has nothing but noise fields keeps them, so there they don't count as noise.
 
-Proved of any two calls of `analyze` with the same noise fields and key depth, in proved.stet:
+Proved of both analyses:
+- A call ends and doesn't panic, though it can still run out of memory.
+- Each frame has the mark of the last rule that reached it, and the report names that rule. That
+  covers conditions, neighbors and targets. What a pattern matches is only tested.
+- The boundary that's reported is the lowest one.
+- An ignored frame is never blamed, and nor is a boundary or a frame above one.
+- There's a culprit unless the report is a fallback, and only a fallback has a discarded frame in
+  its key.
+- A key depth never changes the culprit, the marks, the boundary or the loop's list. It changes
+  nothing in a report with a fallback or `loop-` key.
+
+Proved of `analyze`:
+- The culprit is the lowest owned frame that remains, or else the lowest that remains.
+- The flag and the `fallback-` prefix appear exactly when no frame remains.
+- The key is the hash of the remaining frames, without their noise and with repeats folded. A
+  fallback uses the whole chain in that way. It doesn't depend on the machine, or on the order of a
+  frame's fields.
+- With a key depth of N, any key but a fallback is the one that the last N folded frames would get
+  as a chain of their own. If N or fewer frames remain, the depth changes nothing.
+- `key_frames` lists the frames that were hashed, in order.
+
+Proved of how `analyze` groups errors:
 - Chains whose remaining frames differ only by repeats and noise get the same key, whatever the
   rules. If nothing remains of either, the same goes for their whole chains.
-- No other chains get the same key, unless two different texts have the same SHA-256. With a key
-  depth, that covers only the frames in the key.
-- Under local rules, another copy of a stretch never changes the key, and an ignored frame can only
-  change a fallback key.
-- If no rule tests a noise field, chains that differ only in noise get the same marks and key. A
-  frame that has nothing but noise fields is the exception, since they then stay in the key.
+- Without a key depth, no other chains share a key.
+- At any key depths, even different ones, chains only share a key if their key frames agree. But
+  ending in the same N frames isn't always enough, since the whole chain is folded first. At depth
+  3, `x a b a` and `b a b a` get different keys.
+- Under local rules, repeating a stretch exactly never changes the key. A repeat with other noise,
+  such as other line numbers, can change it if a rule tests that noise.
+- Under local rules, an ignored frame can only change a fallback key.
+- If no rule tests a noise field, chains that differ only in noise get the same marks and key.
 
-Proved of `analyze_overflow`, in the same two files:
-- It ends and doesn't panic, though it can still run out of memory.
-- Its marks and boundary are those of `analyze`, and with no loop, so is its whole report.
-- An ignored frame is never blamed, and nor is a boundary or a frame above one. There's a culprit
-  unless the report is a fallback.
-- The loop, the culprit, the key and the key frames are the ones described above, except that in the
-  table's second row, which copies are listed is only tested. "First" is Stet's `<` on the fields.
-- With the same noise fields and key depth, two overflows only share a key if their key frames are
-  the same set, unless two different texts have the same SHA-256.
-- Suppose that the rules are local, each part holds a whole turn of a cycle, the middle holds
-  nothing else, and no boundary follows the cycle. Then neither its depth nor where it stopped
-  changes the key or the frame blamed. If it has an owned frame, nor does where it was entered or
-  cut. The turns have to be marked alike, which matters only if a rule tests a noise field.
-
-Proved of a key depth, in proved.stet:
-- In either analysis, it never changes the culprit, the marks, the boundary or the loop's list, or
-  anything in a report whose key is a fallback or a `loop-` key.
-- In `analyze`, it changes nothing if it covers all the frames that remain. Any key but a fallback
-  is the one that the nearest frames, after folding, get as a chain of their own.
-- With the same noise fields, two calls of `analyze` only share a key if their key frames agree,
-  even at different depths, unless two different texts have the same SHA-256.
+Proved of `analyze_overflow`:
+- With no loop, its report is that of `analyze`.
+- The loop, the culprit, the key and the key frames are as "Stack overflows" describes. Which copies
+  are listed in its table's second row is only tested, and so is that "first" goes by bytes.
+- Two overflows only share a key if their key frames are the same set.
+- Neither a cycle's depth nor where it stopped changes the key or the frame blamed. If the cycle has
+  an owned frame, nor does where it was entered or cut. That needs all of these:
+  - The rules are local, and mark each turn of the cycle alike, as they do if none tests noise.
+  - The top, the middle and the bottom each hold a whole turn, and the middle holds nothing else.
+  - No boundary follows the cycle.
 
 The proofs rely on what Stet's libraries claim, and those tie the hash to the SHA-256 standard for
-under 2^60 bytes. The lemmas are in proofs/, and a reader can skip them.
+under 2^60 bytes.
 
 Only tested:
 - What `*`, `?` and `\` match in a pattern. Short patterns are all compared with a plain model.
@@ -225,8 +229,8 @@ Only tested:
 - Where frames are folded, `key_frames` has the lowest copy of each, and not just an agreeing one.
 - At a key depth of N, the key frames are among the last N that remain, wherever those alone give
   the same key. Drawn chains are compared with a plain model at several depths.
-- `<` orders fields by their bytes, as "first" needs. Drawn overflows are also compared with a
-  plain model.
+- "First" compares fields by their bytes. The proofs take that order from Stet's `<`. Drawn
+  overflows are also compared with a plain model.
 - Stored keys stay valid. The proofs would follow a change to both the hashed text and its
   definition, so fixed samples of that text and of keys guard it.
 - Long chains finish in time, including drawn ones that have a few different frames and hardly fold.
