@@ -43,3 +43,46 @@ All of it went through built callers, which aren't committed.
 The other limits that were tried behaved as described, with one exception. README.md says that a
 depth near the chain's length can double the time, and it can triple it. 50,000 different frames
 followed by the same in reverse take 1.7 s with no depth, and 5.3 s at depth 99,998.
+
+## 2027-01-09, of 2273764
+**No bug was found.** This review looked where the one above didn't, and uses its notation. That
+one's four points are still open.
+
+### What was tried
+All of it went through built callers in a project that added the package. They aren't committed.
+- All 797,160 chains of up to 12 frames from `a b c`. Removing an adjacent repeat never changed a
+  key, and there were just the 159 keys that theory predicts. Those of up to 9 frames were also run
+  at depths 1 to 8. Chains that share a key with no depth shared one at each, and the culprit never
+  moved.
+- Real Python overflows: nine runaway recursions, such as `deepcopy`, `json`, `tomllib` and a log
+  handler that logs, each with 48 choices of entry depth and stack limit. Each recursion got one
+  key, whether its chains were whole or cut to their last 100 or 30 frames.
+- The same keys on any machine (rule 7). 30,000 drawn cases got equal reports from native,
+  JavaScript and WebAssembly builds, with text that sorts differently in UTF-8 and UTF-16. Python's
+  SHA-256 of the key frames gave every key.
+- Time: a million frames of 100 to 500 kinds, zigzagging, shuffled or skewed, took 0.5 to 1.1 s with
+  ten rules. Frames shaped to upset a weak hash, 10,000 rules, 1,000 noise fields and patterns with
+  1,000 wildcards each took under a second.
+- 64 tasks that call it at once, and `stet release`.
+
+### For the owner to decide
+Each of these follows NOTES.md, but could surprise a user, and nothing in the report flags it.
+1. **A cycle that's longer than a third of the chain can get a key for each place that it stops.**
+   Cut to 14 frames, the cycle `a b c d e` gets five `loop-` keys, each made from four of its
+   frames. Cut to 100, a cycle of 33 gets one key, and a cycle of 35 gets 35. Cut to 10 frames, as
+   V8 does by default, four of the nine real recursions got from two to six keys. Rule 10 leaves
+   this case out, but README.md's "two limits" don't say that part of a loop may be reported as the
+   loop.
+2. **A deep recursion that would have ended can take the blame for a runaway below it** (rules 12
+   and 13). With every frame owned, `walk×700 save×300` and `walk×700 load×300` both blame `walk`,
+   and share the `loop-` key of `walk×1000`. `analyze` keeps them apart, and blames `save` and
+   `load`.
+3. **A frame that has only noise can make a key depend on a recursion's depth, even with no rules.**
+   Give each frame a `number`, counted up from the error as a debugger does, and make `number` and
+   `address` noise. If `?` has only those two fields, `? walk db` and `? walk walk db` get different
+   keys, since `?` keeps its number. Rule 1 lets such noise change a key, but it and README.md also
+   say that here a recursion's depth never does. Ignoring `?` by a rule avoids it.
+4. **A later rule that ignores a boundary removes the boundary** (rule 5), so ignoring more can
+   bring frames back. Make `serve` a boundary, then ignore `s*`, and own `web` and `cron`.
+   `web serve query` blames `web`, and doesn't share a key with `cron serve query`. Boundary rules
+   have to come after any broad rule that also matches them.
