@@ -297,6 +297,41 @@ pub proof fn a_cycle_has_one_key_and_culprit(
   }
 }
 
+// Whether a chain goes round just this cycle's frames, for at least two whole turns. It may start
+// and stop anywhere in a turn.
+spec fn only_circles(frames: [Judged], cycle: [Judged]) -> Bool {
+  frames.size >= max(3, 2 * cycle.size)
+    and not cycle.is_empty()
+    and has_same_letters(frames[..cycle.size], cycle)
+    and (every j in 0..cycle.size {
+      every i in 0..j { frames[i].fields != frames[j].fields }
+    })
+    and every at in cycle.size..frames.size { frames[at] == frames[at - cycle.size] }
+}
+
+// Under local rules, cutting a cycle of different frames down to two turns changes neither the key
+// nor the frame blamed, if it has no boundary. The other chain may be as short, or a long one.
+pub proof fn two_turns_are_enough(
+  short: [Frame],
+  other: [Frame],
+  cycle: [Frame],
+  rules: [Rule],
+  noise_fields: [Text],
+  key_depth: Size,
+) {
+  spec turn = judged(cycle, rules, noise_fields)
+  spec others = judged(other, rules, noise_fields)
+
+  require are_local(rules), not has_boundary(turn)
+  require only_circles(judged(short, rules, noise_fields), turn)
+  require only_circles(others, turn) or overflows(others, [], turn)
+
+  spec first = analyze_overflow(short, rules, noise_fields, key_depth).report
+  spec second = analyze_overflow(other, rules, noise_fields, key_depth).report
+  claim first.key == second.key
+  claim blamed_fields(short, first, noise_fields) == blamed_fields(other, second, noise_fields)
+}
+
 // The key at a depth is the one that the nearest frames get as a chain of their own, with no rules
 // and no depth. So errors that have the same nearest frames share it.
 pub proof fn the_nearest_frames_make_the_key(

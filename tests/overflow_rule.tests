@@ -205,3 +205,27 @@ test "under local rules, a cycle's depth and ends change neither the key nor the
     expect keys_and_blamed(draw_overflow(edit rng, other_entry, cycle, rules), rules) == expected
   }
 }
+
+// Up to eight frames, of which no two agree and none is a boundary.
+fn draw_different_frames(edit rng: random.Rng, rules: [Rule]) -> List<Frame> {
+  var frames = List<Frame>()
+  for frame in draw_frames(edit rng, 1 + rng.below(8)) {
+    is_new = frames.all(other => spelled(other) != spelled(frame))
+    if is_new and blame.analyze([frame], rules).boundary is none { frames.push(frame) }
+  }
+
+  frames
+}
+
+test "under local rules, two turns of a cycle get the key and the blame of many" (seed: u64) {
+  var rng = random.new(seed)
+  rules = List.filled_by(rng.below(6), _ => draw_local_rule(edit rng))
+  cycle = draw_different_frames(edit rng, rules)
+  long = cycle.repeat(20)
+  expected = keys_and_blamed(long, rules)
+  for start in 0..cycle.size {
+    for size in max(3, 2 * cycle.size)..=3 * cycle.size + 2 {
+      expect keys_and_blamed(long[start..start + size], rules) == expected
+    }
+  }
+}
