@@ -34,7 +34,7 @@ also `analyze_overflow` except where the rules for a loop say otherwise.
 
 ## Rules that must always hold
 Rules 1, 2, 4 and 6 bind `analyze`, and `analyze_overflow` where it finds no loop. Where it finds
-one, rules 10 to 13 take their place. Rules 3, 5, 7, 8, 9 and 14 to 16 always bind both.
+one, rules 10 to 13 and 17 take their place. Rules 3, 5, 7, 8, 9 and 14 to 16 always bind both.
 
 1. Errors land in the same group if their remaining frames agree apart from noise and repeats,
    whatever the rules are. Where no frame remains, their whole chains are compared in that way.
@@ -53,6 +53,7 @@ one, rules 10 to 13 take their place. Rules 3, 5, 7, 8, 9 and 14 to 16 always bi
 7. A key that I stored still names the same group tomorrow, on any machine.
 8. No chain or rule makes the package panic, which would hide the error that I was handling.
 9. If a chain has few different frames, its time grows only with its length, in any arrangement.
+   The time to find a loop does so however many are different.
 10. Suppose that my rules are local, each part of an overflow holds a whole turn of a cycle, the
     middle holds nothing else, the turns are marked alike, and no boundary follows the cycle. Then
     neither its depth nor where it stopped changes the key or the frame blamed. If it has an owned
@@ -61,8 +62,15 @@ one, rules 10 to 13 take their place. Rules 3, 5, 7, 8, 9 and 14 to 16 always bi
 12. An overflow's marks and boundary are those of `analyze`, and with no loop, so is all the rest.
     - Of n frames, discarded ones included, the *top* is the first n/3, rounded down, the *bottom*
       is as many at the end, and the *middle* is the rest.
-    - A *loop frame* has a copy in all three parts. There's a loop only if copies of loop frames
-      fill more than half of the middle. I'm told each one's lowest middle copy, in order.
+    - A chain *opens with a cycle* if, from its first frame, it repeats one stretch exactly, apart
+      from noise, for at least two whole turns, and at least through the bottom's first frame.
+      Discarded frames count. A chain of under three frames has no bottom, so it never does.
+    - If it opens with a cycle, and the frames that have a copy in all three parts don't fill the
+      whole middle, then there's a loop. Its *loop frames* are all those of the stretch, and their
+      copies in the top count as middle copies, here and in rule 13.
+    - Otherwise a loop frame has a copy in all three parts, and there's a loop only if copies of
+      loop frames fill more than half of the middle.
+    - I'm told each loop frame's lowest middle copy, in order.
 13. With a loop, a frame is *kept* if it remains and isn't in the bottom, and the *core* is the kept
     middle copies of loop frames.
     - If there's a core, its first owned frame is blamed, or else the lowest owned frame that's
@@ -83,6 +91,9 @@ one, rules 10 to 13 take their place. Rules 3, 5, 7, 8, 9 and 14 to 16 always bi
     a fallback or `loop-` key or its key frames.
 16. At any key depth, errors whose keys are made from different sets of frames land in different
     groups.
+17. Take a cycle of different frames, with no boundary, under local rules that mark its turns alike.
+    Any chain of three or more frames that holds only that cycle, for at least two whole turns, gets
+    the key and the blamed frame that a long one gets.
 
 ## Other rules that a user would notice
 - A frame that has nothing but noise fields, such as a bare address, keeps them in the key, since it

@@ -110,7 +110,8 @@ pub fn analyze(
 
 // What `analyze_overflow` found.
 pub data Overflow {
-  // The lowest middle copy of each loop frame, in order. It's empty if there's no loop.
+  // The lowest copy of each loop frame that's above the bottom, in order. It's empty if there's no
+  // loop.
   loop_frames: List<Size>,
   // With no loop, this is the report of `analyze`. With one, it has the same marks and boundary,
   // and `analyze_overflow` says what the rest is.
@@ -119,8 +120,12 @@ pub data Overflow {
 
 // Analyzes the chain of a stack overflow, which stops wherever room ran out and may be cut at the
 // top. A *loop frame* has a copy in the chain's top third, its middle and its bottom third, and
-// there's a loop if those fill more than half of the middle. A frame is then *kept* if it remains
-// and isn't in the bottom, and the *core* is the kept middle copies of loop frames.
+// there's a loop if those fill more than half of the middle. But if they don't fill all of it, and
+// the chain opens with two or more whole turns of a cycle that reaches the bottom, then the loop's
+// frames are the cycle's, and copies in the top count as middle copies.
+//
+// With a loop, a frame is *kept* if it remains and isn't in the bottom, and the *core* is the kept
+// middle copies of loop frames.
 // - If there's a core, the key is "loop-" and a hash of the set of its frames and the culprit.
 //   That's its first owned frame, going by fields, or else the lowest owned frame that's kept, or
 //   else its first frame. The key frames are the lowest kept copy of each.

@@ -1,15 +1,33 @@
 // Finds the loop in an overflow's chain. Its first third is the *top*, as many frames at its end
-// are the *bottom*, and the rest is the *middle*. A *loop frame* has a copy in all three parts.
+// are the *bottom*, and the rest is the *middle*. A *loop frame* has a copy in all three parts,
+// or else is in a cycle that the chain opens with, whose turns may be too long for each part.
 
 import ./fold { is_increasing }
 import ./identity { Field, Fields }
+import ./matches { longest_matches, matches_start }
 
-// The middle copies of loop frames, or nothing if they don't fill more than half of the middle.
+// The copies of loop frames that count: those in the middle, and for an opening cycle those in the
+// top too, which is every frame above the bottom. It's empty if there's no loop.
 pub spec fn loop_copies(frames: [List<Field>]) -> [Int] {
   third = frames.size / 3
   middle = range_list(third, frames.size - third)
   copies = middle.filter(at => is_in_top_and_bottom(frames, at))
+  if copies.size < middle.size and opens_with_a_cycle(frames) {
+    return range_list(0, frames.size - third)
+  }
+
   if 2 * copies.size > middle.size { copies } else { [] }
+}
+
+// Whether the chain repeats one stretch from its first frame on, for at least two whole turns, and
+// at least through the bottom's first frame.
+pub spec fn opens_with_a_cycle(frames: [List<Field>]) -> Bool {
+  bottom = frames.size - frames.size / 3
+  any turn in 1..frames.size { repeats_up_to(frames, turn, max(2 * turn, bottom + 1)) }
+}
+
+pub spec fn repeats_up_to(frames: [List<Field>], turn: Int, end: Int) -> Bool {
+  0 < turn <= end <= frames.size and every at in turn..end { frames[at] == frames[at - turn] }
 }
 
 pub spec fn is_in_top_and_bottom(frames: [List<Field>], at: Int) -> Bool {
@@ -56,7 +74,23 @@ pub fn find_loop_copies(frames: [Fields]) -> List<Size> {
     if top.has(frames[at]) and bottom.has(frames[at]) { copies.push(at) }
   }
 
+  if copies.size < end - start and has_opening_cycle(frames) {
+    return List<Size>.filled_by(end, at => Size(at))
+  }
+
   if 2 * copies.size > end - start { copies } else { [] }
+}
+
+// Every length of turn is tried, since the shortest that reaches the bottom may not come twice.
+fn has_opening_cycle(frames: [Fields]) -> Bool {
+  claim result == opens_with_a_cycle(frames)
+
+  repeated = longest_matches(frames)
+  for turn in 1..frames.size {
+    if repeated[turn] >= turn and turn + repeated[turn] > bottom_start(frames.size) { return true }
+  }
+
+  false
 }
 
 pub fn lowest_copies(frames: [Fields], positions: [Size]) -> List<Size> {

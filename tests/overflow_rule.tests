@@ -1,12 +1,12 @@
 // Checks `analyze_overflow` on drawn chains, against a slow model of rules 12 to 15 in NOTES.md
-// and against rule 10.
+// and against rules 10 and 17.
 import codec
 import random
 import sha256
 
 import blame { Frame, Mark, Overflow, Report, Rule, Target }
 
-import ../helpers { named, rule_for }
+import ../helpers { calls, named, rule_for }
 
 // These sort differently by their bytes than by their sizes, or by the text that's hashed.
 const functions: List<Text> = ["b", "ab", "a", "é", "Z"]
@@ -62,6 +62,19 @@ fn draw_rough_overflow(edit rng: random.Rng) -> List<Frame> {
   chain + draw_frames(edit rng, rng.below(3))
 }
 
+// From one to three turns of a cycle that may have a frame twice, at any lines, and a few others.
+fn draw_short_overflow(edit rng: random.Rng) -> List<Frame> {
+  cycle = draw_frames(edit rng, 1 + rng.below(7))
+  var chain = List<Frame>()
+  for at in 0..cycle.size + rng.below(2 * cycle.size + 1) {
+    var frame = cycle[at % cycle.size]
+    if rng.below(4) == 0 { frame["line"] = "{rng.below(2)}" }
+    chain.push(frame)
+  }
+
+  chain + draw_frames(edit rng, rng.below(4))
+}
+
 // The names and values that go into the key, in turn and in order of name.
 fn texts_of(frame: Frame) -> List<Text> {
   names = frame.keys().filter(name => name != "line" or frame.size == 1).sorted()
@@ -93,14 +106,29 @@ fn hash_of_set(chain: [Frame], positions: [Size]) -> Text {
   codec.hex(sha256.sha256(text))
 }
 
+// The stretch that the chain repeats for two whole turns and into its bottom, if there is one.
+fn opening_cycle(chain: [Frame], all: [Size], bottom: [Size]) -> List<Size>? {
+  first_in_bottom = try bottom.first()
+  spellings = chain.map(frame => spelled(frame))
+  for turn in 1..=chain.size / 2 {
+    repeated = spellings[..turn].repeat(chain.size)
+    size = max(2 * turn, first_in_bottom + 1)
+    if spellings[..size] == repeated[..size] { return all.first_items(turn) }
+  }
+
+  none
+}
+
 fn model(chain: [Frame], rules: [Rule], key_depth: Size) -> Overflow {
   ordinary = blame.analyze(chain, rules, noise_fields)
   all = List<Size>.filled_by(chain.size, at => Size(at))
   top = all.first_items(chain.size / 3)
   bottom = all.last_items(chain.size / 3)
   middle = all.filter(at => not top.has(at) and not bottom.has(at))
-  copies = middle.filter(at => is_among(chain, top, at) and is_among(chain, bottom, at))
-  if copies.size <= middle.size - copies.size {
+  var copies = middle.filter(at => is_among(chain, top, at) and is_among(chain, bottom, at))
+  if copies != middle and opening_cycle(chain, all, bottom) is some(stretch) {
+    copies = (top + middle).filter(at => is_among(chain, stretch, at))
+  } else if copies.size <= middle.size - copies.size {
     return Overflow {
       loop_frames: [],
       report: blame.analyze(chain, rules, noise_fields, key_depth),
@@ -141,9 +169,9 @@ fn model(chain: [Frame], rules: [Rule], key_depth: Size) -> Overflow {
 
 // Draws a chain and rules, and checks what's found against the model at several key depths.
 // Returns what's found without one.
-fn check_drawn(seed: u64) -> Overflow {
+fn check_drawn(seed: u64, is_short: Bool = false) -> Overflow {
   var rng = random.new(seed)
-  chain = draw_rough_overflow(edit rng)
+  chain = if is_short { draw_short_overflow(edit rng) } else { draw_rough_overflow(edit rng) }
   rules = List.filled_by(rng.below(6), _ => draw_any_rule(edit rng))
   found = blame.analyze_overflow(chain, rules, noise_fields)
   expect found == model(chain, rules, 0)
@@ -156,6 +184,19 @@ fn check_drawn(seed: u64) -> Overflow {
 }
 
 test "under any rules, the report is the model's" (seed: u64) { _ = check_drawn(seed) }
+
+test "under any rules, a short chain's report is the model's" (seed: u64) {
+  _ = check_drawn(seed, is_short: true)
+}
+
+test "every chain of up to twelve frames from two has the model's report" {
+  for size in 0..=12 {
+    for code in 0..1 << size {
+      chain = calls(List.filled_by(size, at => functions[(code >> at) % 2]).join(" "))
+      expect blame.analyze_overflow(chain, [], noise_fields) == model(chain, [], 0)
+    }
+  }
+}
 
 test "the drawn chains reach every kind of report" {
   var counts = Map<Text, Int>()
