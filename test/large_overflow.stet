@@ -39,7 +39,8 @@ fn main() {
   check("its lowest middle `a` is blamed", deep.culprit == 666_663)
 
   // A loop isn't folded, so it's quick even if very many different frames come back.
-  for period in [1, 100, 300_000] {
+  // The last two cycles are too long for a third of the chain.
+  for period in [1, 100, 300_000, 400_000, 500_000] {
     found = analyze(cycle(period, million), [])
     check("a cycle of {period} is found", found.loop_frames.size == period)
     check("its frames are the key's", found.report.key_frames == found.loop_frames)
@@ -53,6 +54,19 @@ fn main() {
 
   called = analyze([frame("web"), frame("save")] + cycle(100, million), [ignored], key_depth: 1)
   check("a key depth leaves out its caller", called.report.key == saved.key)
+
+  // Each of these nearly opens with a cycle at many lengths of turn, so trying each would be slow.
+  for period in [1, 2, 100] {
+    stopped = cycle(period, 666_667) + [frame("save")].repeat(333_333)
+    found = analyze(stopped, [owned])
+    check("a cycle of {period} that ends above the bottom is no loop", found.loop_frames.is_empty())
+    check("it gets the ordinary report", found.report == blame.analyze(stopped, [owned]))
+  }
+
+  // Every turn from 400,001 frames up reaches the bottom, but only the longest comes twice.
+  long_turn = cycle(1, 400_000) + [frame("save")] + cycle(1, 99_999)
+  twice = analyze(long_turn.repeat(2), [])
+  check("the turn that comes twice is found", twice.loop_frames == [400_000, 666_666])
 
   different = analyze(cycle(million, million), [])
   check("different frames have no loop", different.loop_frames.is_empty())
