@@ -16,7 +16,10 @@ import ./grouping {
 import ./identity {
   Field, a_frame_reads_back, agree, key_fields, same_fields_exactly_when_agreeing, written,
 }
-import ./loops { are_lowest_copies, copies_among, is_in_top_and_bottom, loop_copies }
+import ./loops {
+  are_lowest_copies, copies_among, is_in_top_and_bottom, loop_copies, opens_with_a_cycle,
+  repeats_up_to,
+}
 import ./marks { are_last_marks, reaches }
 import ./repeats {
   differ_only_by_repeats, folds_alike_exactly_by_repeats, has_same_letters, no_repeat, one_repeat,
@@ -290,6 +293,8 @@ pub proof fn a_cycle_has_one_key_and_culprit(
   claim first.key == second.key
   claim blamed_fields(a, first, noise_fields) == blamed_fields(b, second, noise_fields)
 
+  the_middle_is_the_loop(judged(a, rules, noise_fields), above_a, turn)
+  the_middle_is_the_loop(judged(b, rules, noise_fields), above_b, turn)
   reported_by_its_cycle(a, above_a, turn, rules, noise_fields, key_depth)
   reported_by_its_cycle(b, above_b, turn, rules, noise_fields, key_depth)
   if above_a != above_b {
@@ -330,6 +335,16 @@ pub proof fn two_turns_are_enough(
   spec second = analyze_overflow(other, rules, noise_fields, key_depth).report
   claim first.key == second.key
   claim blamed_fields(short, first, noise_fields) == blamed_fields(other, second, noise_fields)
+
+  two_turns_are_the_loop(judged(short, rules, noise_fields), turn)
+  if only_circles(others, turn) {
+    two_turns_are_the_loop(others, turn)
+  } else {
+    the_middle_is_the_loop(others, [], turn)
+  }
+
+  reported_by_its_cycle(short, [], turn, rules, noise_fields, key_depth)
+  reported_by_its_cycle(other, [], turn, rules, noise_fields, key_depth)
 }
 
 // The key at a depth is the one that the nearest frames get as a chain of their own, with no rules

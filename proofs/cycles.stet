@@ -1,5 +1,5 @@
-// The lemmas behind `a_cycle_has_one_key_and_culprit`. They work out an overflow's key and blame
-// from just its entry and its cycle.
+// The lemmas behind `a_cycle_has_one_key_and_culprit` and `two_turns_are_enough`. They work out an
+// overflow's key and blame from just its entry and its cycle.
 
 part of proved
 
@@ -68,19 +68,86 @@ spec fn core_of(frames: [Judged], marks: [Marking?]) -> [Int] {
   loop_copies(fields_of(frames)).filter(at => remains(marks, at))
 }
 
+// Where the copies of loop frames begin, if they're one run that ends at the bottom.
+spec fn loop_start(frames: [Judged]) -> Int {
+  frames.size - frames.size / 3 - loop_copies(fields_of(frames)).size
+}
+
+// Whether the loop that's found is this cycle, only its frames lie between the entry and the
+// bottom, and the bottom has a boundary just if the cycle does.
+spec fn loops_on(frames: [Judged], entry: [Judged], cycle: [Judged]) -> Bool {
+  start = loop_start(frames)
+  end = frames.size - frames.size / 3
+  entry.size <= start < end
+    and entry.is_prefix_of(frames)
+    and loop_copies(fields_of(frames)) == range_list(start, end)
+    and has_same_letters(frames[start..end], cycle)
+    and (every at in entry.size..end { cycle.has(frames[at]) })
+    and has_boundary(cycle) == any at in end..frames.size { frames[at].mark == :boundary }
+}
+
 proof fn the_middle_is_the_loop(frames: [Judged], entry: [Judged], cycle: [Judged]) {
   require overflows(frames, entry, cycle)
+  claim loops_on(frames, entry, cycle)
 
-  spec fields = fields_of(frames)
-  spec middle = range_list(frames.size / 3, frames.size - frames.size / 3)
-  claim loop_copies(fields) == middle, not middle.is_empty()
-  claim has_same_letters(judged_at(frames, middle), cycle)
-
+  fields = fields_of(frames)
   third = frames.size / 3
   end = frames.size - third
   prove every at in third..end { is_in_top_and_bottom(fields, at) }
+  prove loop_copies(fields) == range_list(third, end)
+  prove loop_start(frames) == third
+  prove has_same_letters(frames[third..end], cycle)
+}
 
-  prove judged_at(frames, middle) == frames[third..end]
+proof fn two_turns_are_the_loop(frames: [Judged], cycle: [Judged]) {
+  require only_circles(frames, cycle), not has_boundary(cycle)
+  claim loops_on(frames, [], cycle)
+
+  fields = fields_of(frames)
+  third = frames.size / 3
+  end = frames.size - third
+  middle = range_list(third, end)
+  copies = middle.filter(at => is_in_top_and_bottom(fields, at))
+  prove every at in 0..frames.size { cycle.has(frames[at]) } by {
+    only_its_frames(frames, cycle, at)
+  }
+
+  prove repeats_up_to(fields, cycle.size, max(2 * cycle.size, end + 1))
+  prove opens_with_a_cycle(fields)
+  if copies.size < middle.size {
+    prove loop_copies(fields) == range_list(0, end)
+    prove loop_start(frames) == 0
+    a_turn_has_every_frame(frames, cycle, 0)
+    prove has_same_letters(frames[..end], cycle)
+  } else {
+    // The middle's first frame is in the top too, so each part is as long as a turn.
+    prove copies == middle
+    prove is_in_top_and_bottom(fields, third)
+    prove cycle.size <= third
+    prove loop_copies(fields) == middle
+    prove loop_start(frames) == third
+    a_turn_has_every_frame(frames, cycle, third)
+    prove has_same_letters(frames[third..end], cycle)
+  }
+}
+
+proof fn only_its_frames(frames: [Judged], cycle: [Judged], at: Int) {
+  require only_circles(frames, cycle), 0 <= at < frames.size
+  claim cycle.has(frames[at])
+  decreases at
+
+  if at >= cycle.size { only_its_frames(frames, cycle, at - cycle.size) }
+}
+
+proof fn a_turn_has_every_frame(frames: [Judged], cycle: [Judged], start: Int) {
+  require only_circles(frames, cycle), 0 <= start <= frames.size - cycle.size
+  claim every frame in cycle { frames[start..start + cycle.size].has(frame) }
+  decreases start
+
+  if start > 0 {
+    a_turn_has_every_frame(frames, cycle, start - 1)
+    prove frames[start - 1] == frames[start - 1 + cycle.size]
+  }
 }
 
 proof fn a_boundary_keeps_nothing(
@@ -89,19 +156,19 @@ proof fn a_boundary_keeps_nothing(
   entry: [Judged],
   cycle: [Judged],
 ) {
-  require overflows(frames, entry, cycle), are_marks_of(marks, frames), has_boundary(cycle)
+  require loops_on(frames, entry, cycle), are_marks_of(marks, frames), has_boundary(cycle)
   claim kept_positions(marks).is_empty()
 }
 
 proof fn what_is_kept(frames: [Judged], marks: [Marking?], entry: [Judged], cycle: [Judged]) {
-  require overflows(frames, entry, cycle), are_marks_of(marks, frames), not has_boundary(cycle)
+  require loops_on(frames, entry, cycle), are_marks_of(marks, frames), not has_boundary(cycle)
 
   spec run = frames[entry.size..frames.size - frames.size / 3]
   claim judged_at(frames, kept_positions(marks)) == staying(entry) + unignored(run)
   claim has_same_letters(judged_at(frames, core_of(frames, marks)), unignored(cycle))
 
-  third = frames.size / 3
-  end = frames.size - third
+  start = loop_start(frames)
+  end = frames.size - frames.size / 3
   prove every at in 0..entry.size { remains(marks, at) == stays(entry, at) }
   above = range_list(0, entry.size).filter(at => stays(entry, at))
   below = range_list(entry.size, end).filter(at => remains(marks, at))
@@ -110,11 +177,10 @@ proof fn what_is_kept(frames: [Judged], marks: [Marking?], entry: [Judged], cycl
   prove kept_positions(marks) == above + below
   unfold staying(entry)
   what_remains_of_a_run(frames, marks, entry.size, end)
-  what_remains_of_a_run(frames, marks, third, end)
-  the_middle_is_the_loop(frames, entry, cycle)
-  prove judged_at(frames, core_of(frames, marks)) == unignored(frames[third..end])
-  prove has_same_letters(frames[third..end], cycle)
-  same_unignored(frames[third..end], cycle)
+  what_remains_of_a_run(frames, marks, start, end)
+  prove judged_at(frames, core_of(frames, marks)) == unignored(frames[start..end])
+  prove has_same_letters(frames[start..end], cycle)
+  same_unignored(frames[start..end], cycle)
 }
 
 proof fn what_remains_of_a_run(frames: [Judged], marks: [Marking?], start: Int, end: Int) {
@@ -168,7 +234,7 @@ proof fn blamed_in_a_core(
   cycle: [Judged],
   blamed: Int,
 ) {
-  require overflows(frames, entry, cycle), are_marks_of(marks, frames), not has_boundary(cycle)
+  require loops_on(frames, entry, cycle), are_marks_of(marks, frames), not has_boundary(cycle)
   require not unignored(cycle).is_empty()
   require is_loop_culprit(
     blamed,
@@ -228,7 +294,7 @@ proof fn keyed_by_a_core(
   blamed: Int,
   listed: [Size],
 ) {
-  require overflows(frames, entry, cycle), are_marks_of(marks, frames), not has_boundary(cycle)
+  require loops_on(frames, entry, cycle), are_marks_of(marks, frames), not has_boundary(cycle)
 
   spec kept = kept_positions(marks)
   spec core = core_of(frames, marks)
@@ -242,7 +308,6 @@ proof fn keyed_by_a_core(
     fields_of(unignored(cycle)) + [frames[blamed].fields],
   )
 
-  the_middle_is_the_loop(frames, entry, cycle)
   prove every at in core { kept.has(at) }
   prove kept.has(blamed)
   copies_are_the_same_frames(frames, kept, core + [blamed])
@@ -269,7 +334,7 @@ proof fn reported_by_its_cycle(
 ) {
   spec frames = judged(chain, rules, noise_fields)
 
-  require are_local(rules), overflows(frames, entry, cycle)
+  require are_local(rules), loops_on(frames, entry, cycle)
 
   spec found = analyze_overflow(chain, rules, noise_fields, key_depth)
   spec report = found.report
@@ -288,7 +353,7 @@ proof fn reported_by_its_cycle(
   listed = fields_at(chain, report.key_frames, noise_fields)
   run = frames[entry.size..frames.size - frames.size / 3]
   judged_fields_at(chain, report.key_frames, rules, noise_fields)
-  the_middle_is_the_loop(frames, entry, cycle)
+  prove judged_at(frames, copies) == frames[loop_start(frames)..frames.size - frames.size / 3]
   if has_boundary(cycle) {
     a_boundary_keeps_nothing(frames, marks, entry, cycle)
   } else {
