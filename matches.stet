@@ -25,12 +25,11 @@ pub fn longest_matches<Item: Equal>(items: [Item]) -> List<Size> {
 
     // Up to `end`, the items from here on are a copy of those at an earlier position.
     var size = if at < end { min(sizes[at - start], end - at) } else { 0 }
+
+    // They equal that copy, and its own match shows that it equals the start.
     prove every i in at..at + size { items[i] == items[i - start] }
     prove every i in at..at + size { items[i - start] == items[i - at] }
     while at + size < items.size and items[at + size] == items[size] {
-      invariant matches_start(items, at, size)
-      invariant steps <= max(end, at + size)
-
       size += 1
       spec steps += 1
     }

@@ -293,6 +293,7 @@ pub proof fn a_cycle_has_one_key_and_culprit(
   claim first.key == second.key
   claim blamed_fields(a, first, noise_fields) == blamed_fields(b, second, noise_fields)
 
+  // Each chain's loop is the cycle, which then decides its report.
   the_middle_is_the_loop(judged(a, rules, noise_fields), above_a, turn)
   the_middle_is_the_loop(judged(b, rules, noise_fields), above_b, turn)
   reported_by_its_cycle(a, above_a, turn, rules, noise_fields, key_depth)
@@ -336,6 +337,7 @@ pub proof fn two_turns_are_enough(
   claim first.key == second.key
   claim blamed_fields(short, first, noise_fields) == blamed_fields(other, second, noise_fields)
 
+  // Each chain's loop is the cycle, whichever way it's found.
   two_turns_are_the_loop(judged(short, rules, noise_fields), turn)
   if only_circles(others, turn) {
     two_turns_are_the_loop(others, turn)

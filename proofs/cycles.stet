@@ -95,7 +95,6 @@ proof fn the_middle_is_the_loop(frames: [Judged], entry: [Judged], cycle: [Judge
   end = frames.size - third
   prove every at in third..end { is_in_top_and_bottom(fields, at) }
   prove loop_copies(fields) == range_list(third, end)
-  prove loop_start(frames) == third
   prove has_same_letters(frames[third..end], cycle)
 }
 
@@ -115,19 +114,14 @@ proof fn two_turns_are_the_loop(frames: [Judged], cycle: [Judged]) {
   prove repeats_up_to(fields, cycle.size, max(2 * cycle.size, end + 1))
   prove opens_with_a_cycle(fields)
   if copies.size < middle.size {
-    prove loop_copies(fields) == range_list(0, end)
-    prove loop_start(frames) == 0
-    a_turn_has_every_frame(frames, cycle, 0)
     prove has_same_letters(frames[..end], cycle)
   } else {
-    // The middle's first frame is in the top too, so each part is as long as a turn.
     prove copies == middle
     prove is_in_top_and_bottom(fields, third)
+
+    // The middle's first frame is in the top too, so each part is at least as long as a turn.
     prove cycle.size <= third
-    prove loop_copies(fields) == middle
-    prove loop_start(frames) == third
     a_turn_has_every_frame(frames, cycle, third)
-    prove has_same_letters(frames[third..end], cycle)
   }
 }
 
@@ -144,10 +138,7 @@ proof fn a_turn_has_every_frame(frames: [Judged], cycle: [Judged], start: Int) {
   claim every frame in cycle { frames[start..start + cycle.size].has(frame) }
   decreases start
 
-  if start > 0 {
-    a_turn_has_every_frame(frames, cycle, start - 1)
-    prove frames[start - 1] == frames[start - 1 + cycle.size]
-  }
+  if start > 0 { a_turn_has_every_frame(frames, cycle, start - 1) }
 }
 
 proof fn a_boundary_keeps_nothing(
@@ -171,15 +162,11 @@ proof fn what_is_kept(frames: [Judged], marks: [Marking?], entry: [Judged], cycl
   end = frames.size - frames.size / 3
   prove every at in 0..entry.size { remains(marks, at) == stays(entry, at) }
   above = range_list(0, entry.size).filter(at => stays(entry, at))
-  below = range_list(entry.size, end).filter(at => remains(marks, at))
   prove range_list(0, entry.size).filter(at => remains(marks, at)) == above
   prove range_list(0, end) == range_list(0, entry.size) + range_list(entry.size, end)
-  prove kept_positions(marks) == above + below
   unfold staying(entry)
   what_remains_of_a_run(frames, marks, entry.size, end)
   what_remains_of_a_run(frames, marks, start, end)
-  prove judged_at(frames, core_of(frames, marks)) == unignored(frames[start..end])
-  prove has_same_letters(frames[start..end], cycle)
   same_unignored(frames[start..end], cycle)
 }
 
@@ -309,7 +296,6 @@ proof fn keyed_by_a_core(
   )
 
   prove every at in core { kept.has(at) }
-  prove kept.has(blamed)
   copies_are_the_same_frames(frames, kept, core + [blamed])
   lowest_copies_are_the_same_frames(frames, listed, copies)
   what_is_kept(frames, marks, entry, cycle)
