@@ -142,9 +142,17 @@ fn main() {
 
 Of a chain's n frames, discarded ones included, the *top* is the first n/3, rounded down, the
 *bottom* is as many at the end, and the *middle* is the rest. A *loop frame* has a copy in all three
-parts, apart from noise. There's a loop only if copies of loop frames fill more than half of the
-middle. `loop_frames` then has the position of each one's lowest middle copy, in order. With no loop
-it's empty, and `report` is the one that `analyze` gives.
+parts, apart from noise, and there's a loop if copies of those fill more than half of the middle.
+
+A chain that was cut short may have no room for a whole turn in each part. It *opens with a cycle*
+if, from its first frame, it repeats one stretch exactly, apart from noise, for at least two whole
+turns, and at least through the bottom's first frame. Discarded frames count, and a chain of under
+three frames has no bottom. If it does, and the loop frames above don't fill the whole middle, then
+it has a loop whose frames are all those of the stretch. Their copies in the top then count as
+middle copies. So `a b c d a b c d a b` gets the key that any longer run of `a b c d` gets.
+
+`loop_frames` has the position of each loop frame's lowest middle copy, in order. With no loop it's
+empty, and `report` is the one that `analyze` gives.
 
 With a loop, `report` still has the same marks and boundary. A frame is *kept* if it remains and
 isn't in the bottom, though a boundary there still discards everything above it. The *core* is the
@@ -160,13 +168,17 @@ kept middle copies of loop frames. The first row that applies gives the rest of 
 turn, by bytes, and a text or list that starts a longer one comes first. Among frames that agree,
 it's the lowest.
 
-There are two limits:
+These are its limits:
 - A loop that doesn't reach all three parts isn't found, as when it's entered a third of the way
   down the chain.
+- Two turns are enough for a chain that holds only a cycle of different frames, with no boundary.
+  Other chains with under three turns can still split, or have part of their loop reported as the
+  loop. `main a b c d a b c d a` has no loop, and the loop of `a a a e a a a a a e a a` is just `a`.
 - The same frames looping in another order share a key, so `a b c` is grouped with `a c b`.
 
-With ten rules, a million frames take about a second if there's a core or nothing is kept, however
-many are different. Otherwise the frames are folded, so what's said above of the time applies.
+The time to find the loop grows only with the chain's length. With ten rules, a million frames take
+under two seconds if there's a core or nothing is kept, however many are different. Otherwise the
+frames are folded, so what's said above of the time applies.
 
 ## What's proved and what's tested
 The claims are in blame.stet and proved.stet. A reader can skip their lemmas, in proofs/. Three
@@ -219,6 +231,9 @@ Proved of `analyze_overflow`:
   - The rules are local, and mark each turn of the cycle alike, as they do if none tests noise.
   - The top, the middle and the bottom each hold a whole turn, and the middle holds nothing else.
   - No boundary follows the cycle.
+- A chain of three or more frames that holds only a cycle of different frames, for at least two
+  whole turns, gets the key and the blamed frame that a long one gets. The cycle has to have no
+  boundary, and the rules have to be local and mark each turn alike.
 
 The proofs rely on what Stet's libraries claim, and those tie the hash to the SHA-256 standard for
 under 2^60 bytes.
@@ -233,5 +248,6 @@ Only tested:
   overflows are also compared with a plain model.
 - Stored keys stay valid. The proofs would follow a change to both the hashed text and its
   definition, so fixed samples of that text and of keys guard it.
-- Long chains finish in time, including drawn ones that have a few different frames and hardly fold.
+- Long chains finish in time, including drawn ones that have a few different frames and hardly fold,
+  and ones that nearly open with a cycle at many lengths of turn.
   No limit on time or memory is proved, and the times above were measured by hand.
