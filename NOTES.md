@@ -39,8 +39,11 @@ one, rules 10 to 13 and 17 take their place. Rules 3, 5, 7, 8, 9 and 14 to 16 al
 1. Errors land in the same group if their remaining frames agree apart from noise and repeats,
    whatever the rules are. Where no frame remains, their whole chains are compared in that way.
    - A rule is *local* if it tests no neighbor and marks only the frame that it matches. If all my
-     rules are local, the depth of a recursion never changes the key, and an ignored frame only
-     changes a fallback key.
+     rules are local and the other frames stay as they are, repeating a stretch exactly never
+     changes the key, and an ignored frame only changes a fallback key.
+   - A deeper recursion can have other noise too. Under local rules, that changes the key in only
+     two ways: a rule tests noise, or a frame that has only noise holds something that varies, such
+     as a frame number. Ignoring such a frame avoids the second, except in a fallback key.
    - Other rules can leave different frames at different depths. Even so, five identical copies of
      a stretch get the same key as any greater number.
    - Noise fields never change the key, unless a rule tests them or a frame has nothing else.
@@ -97,7 +100,8 @@ one, rules 10 to 13 and 17 take their place. Rules 3, 5, 7, 8, 9 and 14 to 16 al
 
 ## Other rules that a user would notice
 - A frame that has nothing but noise fields, such as a bare address, keeps them in the key, since it
-  would otherwise agree with every other such frame. Ignore it by a rule to leave it out.
+  would otherwise agree with every other such frame. Ignore it by a rule to leave it out. If it holds
+  a frame number and is above a loop, it differs at each depth, and so can an overflow's key.
 - Conditions see the chain as it was given, so an ignored frame is still a neighbor. A rule that
   ignores `w` just below `main` leaves `main x` of `main w x`, but `main w x` of `main w w x`.
 - Whether a frame is owned affects blame. It only affects a `loop-` key, by way of a culprit that

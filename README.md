@@ -67,9 +67,15 @@ they don't, unless you give a key depth. So `a b a b c` is grouped with `a b c`,
 isn't.
 
 Which frames remain is up to your rules. A rule is *local* if it tests no neighbor and marks only
-the frame that it matches. If all of yours are, and none tests a noise field, the depth of a
-recursion never changes the key. Others can leave different frames at different depths: a rule that
-ignores `w` just below `main` leaves `main x` of `main w x`, but `main w x` of `main w w x`.
+the frame that it matches. Others can leave different frames at different depths of a recursion: a
+rule that ignores `w` just below `main` leaves `main x` of `main w x`, but `main w x` of
+`main w w x`. If all of your rules are local, the depth can change the key in only two ways:
+- **A rule tests a noise field.** One that ignores line 20 leaves no `walk` of a recursion that's
+  only at line 20, but leaves one of a deeper recursion that's also at line 10.
+- **A frame has only noise, which varies with the depth.** Such a frame keeps its noise in the key.
+  So if `?` has just an address and a frame number that counts up from the error, `? walk db` and
+  `? walk walk db` get different keys. Ignoring such a frame avoids that, as
+  `Rule { frame: [:missing("function")], mark: :ignored }` does. A fallback key still includes it.
 
 At worst, the time grows with the chain's length times the number of different frames in it. With
 ten rules, a million frames take about a second if only a few hundred are different. But 50,000
@@ -216,8 +222,8 @@ Proved of how `analyze` groups errors:
 - At any key depths, even different ones, chains only share a key if their key frames agree. But
   ending in the same N frames isn't always enough, since the whole chain is folded first. At depth
   3, `x a b a` and `b a b a` get different keys.
-- Under local rules, repeating a stretch exactly never changes the key. A repeat with other noise,
-  such as other line numbers, can change it if a rule tests that noise.
+- Under local rules, repeating a stretch exactly, with no change to any other frame, never changes
+  the key. Other line or frame numbers can, if a rule tests them or a frame has only noise.
 - Under local rules, an ignored frame can only change a fallback key.
 - If no rule tests a noise field, chains that differ only in noise get the same marks and key.
 
@@ -241,6 +247,8 @@ under 2^60 bytes.
 Only tested:
 - What `*`, `?` and `\` match in a pattern. Short patterns are all compared with a plain model.
 - Under rules that aren't local, five identical copies of a stretch get the same key as any more.
+- Under local rules that test no noise and ignore the frames that have only noise, a recursion that
+  renumbers every frame changes no key but a fallback one.
 - Where frames are folded, `key_frames` has the lowest copy of each, and not just an agreeing one.
 - At a key depth of N, the key frames are among the last N that remain, wherever those alone give
   the same key. Drawn chains are compared with a plain model at several depths.

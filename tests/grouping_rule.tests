@@ -95,6 +95,43 @@ test "under local rules, recursion changes no key, even at other lines" (
   }
 }
 
+// Numbers the frames up from the error, as a debugger does. A `?` has only that and an address.
+fn numbered(functions: Str) -> List<Frame> {
+  var chain = calls(functions)
+  for at in 0..chain.size {
+    if chain[at]["function"] == "?" { chain[at] = Map.of_pairs([("address", "0x10")]) }
+    chain[at]["number"] = "{chain.size - 1 - at}"
+  }
+
+  chain
+}
+
+fn numbered_report(functions: Str, rules: [Rule], key_depth: Size = 0) -> Report {
+  blame.analyze(numbered(functions), rules, ["number", "address"], key_depth)
+}
+
+const ignore_unnamed = Rule { frame: [:missing("function")], mark: :ignored }
+
+// A call on line 0 stands for a frame that has only noise.
+fn with_unnamed(stack: [Call]) -> Text {
+  stack.map(call => if call.line == 0 { "?" } else { call.function.name }).join(" ")
+}
+
+test "under local rules that ignore frames of only noise, renumbering only changes a fallback key" (
+  before: Calls,
+  stretch: Calls,
+  after: Calls,
+  local: LocalRules,
+) {
+  rules = local.map(rule => rule.rule()) + [ignore_unnamed]
+  for key_depth in key_depths {
+    shallow = numbered_report(with_unnamed(before + stretch + after), rules, key_depth)
+    deep = numbered_report(with_unnamed(before + repeated(stretch, 3) + after), rules, key_depth)
+    expect deep.is_fallback == shallow.is_fallback
+    expect shallow.is_fallback or deep.key == shallow.key
+  }
+}
+
 test "under local rules, an ignored frame only changes a fallback key" (
   before: Calls,
   added: Call,
@@ -201,6 +238,27 @@ test "a rule that tests a noise field can tell lines apart" {
   stack = [Call { function: :a, line: 0 }, Call { function: :b, line: 2 }]
   expect report_on(stack, rules).key == key_of("a", [])
   expect report_on(on_line(stack, 1), rules).key == key_of("a b", [])
+}
+
+test "a rule that tests a noise field can tell depths apart" {
+  rules = [Rule { frame: [:equals("line", "20")], mark: :ignored }]
+  var shallow = calls("main walk db"), deep = calls("main walk walk db")
+  shallow[1]["line"] = "20"
+  deep[1]["line"] = "10"
+  deep[2]["line"] = "20"
+  expect blame.analyze(shallow, rules, ["line"]).key == key_of("main db", [])
+  expect blame.analyze(deep, rules, ["line"]).key == key_of("main walk db", [])
+}
+
+test "a numbered frame that has only noise tells depths apart, unless it's ignored" {
+  expect numbered_report("? walk db", []).key != numbered_report("? walk walk db", []).key
+  expect numbered_report(each("? walk db", "? walk walk db"), [ignore_unnamed]).key
+    == key_of("walk db", [])
+}
+
+test "a numbered frame that has only noise tells depths apart in a fallback key" {
+  rules = [ignore_unnamed, rule_for("*", :ignored)]
+  expect numbered_report("? walk db", rules).key != numbered_report("? walk walk db", rules).key
 }
 
 test "ignored frames are in a fallback key" {
