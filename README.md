@@ -84,7 +84,10 @@ long. Limit the length of a chain from a stranger.
 
 ## Key depth
 One bug gets a key for every way in. To group it by the frames that are nearest the error, give
-either analysis a `key_depth`, which is a whole number. The default is 0, which leaves none out.
+either analysis a `key_depth`, which is a `Size`: a whole number from 0 to 2^56. **To ask for no
+limit, pass 0,** which is the default. A number outside that range, such as -1 or the largest Int,
+panics in your program before the call begins. So check one that you compute with `Size.of`, which
+returns none for those.
 
 ```stet
 import local/blame { Frame }
@@ -118,8 +121,10 @@ key's frames. Nor does a fallback key, or an overflow's loop or `loop-` key.
 depth 2, `main save query send` shares a key with `main load query send`. If `query` and `send` are
 ignored, their keys differ.
 
-The whole chain is still folded, so a depth saves no time, and one that's nearly as long as the
-chain can double it.
+The whole chain is still folded, so a depth saves no time. The nearest frames are then folded up to
+twice more, so a depth that's nearly as long as the chain can take about three times as long as
+none. 50,000 different frames followed by the same in reverse take 2 seconds with no depth, and 6 at
+depth 99,998.
 
 ## Stack overflows
 An overflow stops wherever room runs out, often in a helper, and its chain may be cut at the top, so
@@ -181,6 +186,13 @@ These are its limits:
   Other chains with under three turns can still split, or have part of their loop reported as the
   loop. `main a b c d a b c d a` has no loop, and the loop of `a a a e a a a a a e a a` is just `a`.
 - The same frames looping in another order share a key, so `a b c` is grouped with `a c b`.
+- **Overflows that have a loop and differ only in the bottom share a key, and nothing flags it,**
+  unless that changes the loop or the marks. 700 calls of `walk` and then 300 of `save` are grouped
+  with 700 of `walk` and 300 of `load`. Both blame `walk`, even if `save` or `load` ran away, since
+  the chain can't show which did.
+- A `fallback-loop-` key ignores everything outside the loop. If the loop `x y` is ignored, an
+  overflow that stops in your `save` shares a key with one that stops in your `load`. If a frame of
+  the loop is a boundary, so do overflows that entered it from different callers.
 
 The time to find the loop grows only with the chain's length. With ten rules, a million frames take
 under two seconds if there's a core or nothing is kept, however many are different. Otherwise the
@@ -195,7 +207,8 @@ limits apply throughout:
 - A frame that has nothing but noise fields keeps them, so there they don't count as noise.
 
 Proved of both analyses:
-- A call ends and doesn't panic, though it can still run out of memory.
+- A call ends and doesn't panic, though it can still run out of memory. Keeping a key depth within
+  its range is up to the caller.
 - Each frame has the mark of the last rule that reached it, and the report names that rule. That
   covers conditions, neighbors and targets. What a pattern matches is only tested.
 - The boundary that's reported is the lowest one.

@@ -54,8 +54,9 @@ pub data Report {
 // Applies the rules in order, so that a later one overrides an earlier one. Rules can test the
 // `noise_fields`, such as a line number, but the key leaves them out of any frame that has others.
 //
-// Unless `key_depth` is 0, the key is made from only that many of the remaining frames, which are
-// the nearest to the error once repeats are folded. It doesn't affect blame or a fallback key.
+// `key_depth` is from 0 to 2^56, and 0 asks for no limit. Otherwise the key is made from only that
+// many of the remaining frames, which are the nearest to the error once repeats are folded. It
+// doesn't affect blame or a fallback key.
 pub fn analyze(
   chain: [Frame],
   rules: [Rule],

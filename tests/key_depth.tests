@@ -30,7 +30,7 @@ test "errors that differ only above the nearest frames share a key" {
 }
 
 test "a depth of 0, or one that covers the chain, changes nothing" {
-  report = at_depth(each(0, 3, 4, 1_000_000), "main total tax")
+  report = at_depth(each(0, 3, 4, 1_000_000, 1 << 56), "main total tax")
   expect report == without_depth("main total tax") and report.key_frames == [0, 1, 2]
 }
 

@@ -4,6 +4,8 @@ import blame { Frame, Overflow, Rule }
 
 import ../helpers { calls, named, rule_for }
 
+const all_owned: List<Rule> = [Rule { mark: :owned }]
+
 fn turns(cycle: Str, count: Int) -> Text { "{cycle} ".repeat(count) }
 
 fn marking(functions: Str, mark: blame.Mark) -> List<Rule> {
@@ -122,14 +124,28 @@ test "the same frames looping in another order share a key" {
   expect key_of(turns(each("a c b", "a b a c"), 3)) == "loop-{hash_of_a_b_c}"
 }
 
+test "overflows that differ only in the bottom share a key, even if that's what ran away" {
+  found = overflow(turns("walk", 700) + turns(each("save", "load"), 300), all_owned)
+  expect found.loop_frames == [666] and found.report.key_frames == [666]
+  expect found.report.culprit == 666 and not found.report.is_fallback
+  expect found.report.key == key_of(turns("walk", 1000), all_owned)
+}
+
+test "a fallback loop key ignores everything outside the loop" {
+  mine = each("save", "load")
+  stopped_in_mine = key_of("{turns("x y", 9)} {mine}", all_owned + marking("x y", :ignored))
+  expect stopped_in_mine == "fallback-loop-{hash_of_x_y}"
+
+  entered_from_mine = key_of("{mine} {turns("x y", 9)}", all_owned + marking("y", :boundary))
+  expect entered_from_mine == "fallback-loop-{hash_of_x_y}"
+}
+
 test "a loop that doesn't reach all three parts isn't found" {
   expect overflow("p q r s {turns("a b", 4)}").loop_frames.is_empty()
   expect overflow("{turns("a b", 4)} p q r s").loop_frames.is_empty()
 }
 
 // The chains below hold under three turns of their cycle.
-
-const all_owned: List<Rule> = [Rule { mark: :owned }]
 
 test "a cycle that was cut short isn't taken for a smaller one" {
   (functions, culprit) =
