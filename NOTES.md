@@ -1,16 +1,11 @@
 # Notes
 
 ## Open questions about the spec
-- **Should a key depth count a recursion's repeats?** The ticket takes the N remaining frames that
-  are nearest the error. At depth 2, that would key `cart total tax` by `total tax`, but
-  `cart total tax tax` by `tax`, and so split one error by how deep it recursed. That breaks rule 1
-  and SPEC.md, and the ticket loosens neither. So here repeats don't count, and both are keyed by
-  `total tax` (rule 14). Wherever that gives the ticket's key, the whole report is the ticket's. The
-  alternative is to count them, and have rule 1 hold only without a depth.
+None.
 
 ## Decided by the owner
-The owner has accepted these ten answers, and rule 1 as it's worded. They describe `analyze`, and
-also `analyze_overflow` except where the rules for a loop say otherwise.
+The owner has accepted these answers. They describe `analyze`, and also `analyze_overflow`
+except where the rules for a loop say otherwise.
 - **A boundary** that's nearest the error ends the relevant part of the chain. It and everything
   above it are left out of the key and aren't blamed, even if nothing remains below it. So with `|`
   as a boundary, `mine | lib` blames `lib`, and shares a key with `other | lib`.
@@ -31,6 +26,8 @@ also `analyze_overflow` except where the rules for a loop say otherwise.
   marked that frame, if any did. The report names the boundary separately.
 - **Rule 10 covers only turns that are marked alike.** A local rule that tests a noise field can
   ignore a frame in one turn and not in the next, and how deep the cycle went can then change a key.
+- **A key depth doesn't count a recursion's repeats** (rule 14). At depth 2, `cart total tax` and
+  `cart total tax tax` are both keyed by `total tax`.
 
 ## Rules that must always hold
 Rules 1, 2, 4 and 6 bind `analyze`, and `analyze_overflow` where it finds no loop. Where it finds
