@@ -97,8 +97,8 @@ one, rules 10 to 13 and 17 take their place. Rules 3, 5, 7, 8, 9 and 14 to 16 al
 
 ## Other rules that a user would notice
 - A frame that has nothing but noise fields, such as a bare address, keeps them in the key, since it
-  would otherwise agree with every other such frame. Ignore it by a rule to leave it out. If it holds
-  a frame number and is above a loop, it differs at each depth, and so can an overflow's key.
+  would otherwise agree with every other such frame. Ignore it by a rule to leave it out. If it's
+  above a loop and holds a frame number, it differs at each depth, and so can an overflow's key.
 - Conditions see the chain as it was given, so an ignored frame is still a neighbor. A rule that
   ignores `w` just below `main` leaves `main x` of `main w x`, but `main w x` of `main w w x`.
 - Whether a frame is owned affects blame. It only affects a `loop-` key, by way of a culprit that

@@ -158,9 +158,10 @@ parts, apart from noise, and there's a loop if copies of those fill more than ha
 A chain that was cut short may have no room for a whole turn in each part. It *opens with a cycle*
 if, from its first frame, it repeats one stretch exactly, apart from noise, for at least two whole
 turns, and at least through the bottom's first frame. Discarded frames count, and a chain of under
-three frames has no bottom. If it does, and the loop frames above don't fill the whole middle, then
-it has a loop whose frames are all those of the stretch. Their copies in the top then count as
-middle copies. So `a b c d a b c d a b` gets the key that any longer run of `a b c d` gets.
+three frames has no bottom. If a chain opens with a cycle, and the frames of all three parts don't
+fill its whole middle, then it has a loop whose frames are all those of the stretch. Their copies in
+the top then count as middle copies. So `a b c d a b c d a b` is grouped with any longer run of
+`a b c d`.
 
 `loop_frames` has the position of each loop frame's lowest middle copy, in order. With no loop it's
 empty, and `report` is the one that `analyze` gives.
@@ -270,5 +271,5 @@ Only tested:
 - Stored keys stay valid. The proofs would follow a change to both the hashed text and its
   definition, so fixed samples of that text and of keys guard it.
 - Long chains finish in time, including drawn ones that have a few different frames and hardly fold,
-  and ones that nearly open with a cycle at many lengths of turn.
-  No limit on time or memory is proved, and the times above were measured by hand.
+  and ones that nearly open with a cycle at many lengths of turn. No limit on a call's time or
+  memory is proved, and the times above were measured by hand.

@@ -4,7 +4,7 @@
 
 import ./fold { is_increasing }
 import ./identity { Field, Fields }
-import ./matches { longest_matches, matches_start }
+import ./matches { longest_matches }
 
 // The copies of loop frames that count: those in the middle, and for an opening cycle those in the
 // top too, which is every frame above the bottom. It's empty if there's no loop.

@@ -3,7 +3,7 @@ import blame { Frame, Overflow, Rule }
 
 const million = 1_000_000
 
-// README.md promises about a second for each of these chains. The rest is for a slow machine.
+// README.md promises a second or two for each of these chains. The rest is for a slow machine.
 const time_limit = 30s
 
 data Failed { check: Text }
