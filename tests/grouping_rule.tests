@@ -1,5 +1,4 @@
-// Checks exactly when two chains share a key (rules 1, 2, 6 and 14 to 16 in NOTES.md), as a user
-// sees it.
+// Checks exactly when two chains share a key (rules 1, 2, 6 and 11 in NOTES.md), as a user sees it.
 import blame { Condition, Frame, Mark, Report, Rule, Target }
 
 import ../helpers { calls, named, rule_for }
@@ -169,7 +168,8 @@ fn keyed_by(report: Report, stack: [Call], positions: [Size]) -> Report {
   Report { ..report, key: alone.key, key_frames: alone.key_frames.map(at => positions[at]) }
 }
 
-// A slow model of rules 14 and 15, which only asks for reports without a key depth.
+// A slow model of "Key depth" in README.md, and of which copies NOTES.md says are listed. It only
+// asks for reports without a key depth.
 fn model_at_depth(stack: [Call], rules: [Rule], key_depth: Size) -> Report {
   whole = report_on(stack, rules)
   remaining = List<Size>.filled_by(stack.size, at => Size(at)).filter(at => {

@@ -1,4 +1,5 @@
-// Examples of how a key depth groups errors (rules 14 to 16 in NOTES.md), as a user sees it.
+// Examples of how a key depth groups errors ("Key depth" in README.md, and rules 2 and 11 in
+// NOTES.md), as a user sees it.
 import blame { Frame, Mark, Overflow, Report, Rule }
 
 import ../helpers { calls, rule_for }

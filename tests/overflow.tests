@@ -1,5 +1,5 @@
-// Examples of how overflows are grouped and blamed (NOTES.md's rules 10 to 13 and 17), as a user
-// sees it.
+// Examples of how overflows are grouped and blamed ("Stack overflows" in README.md, and rules 2 and
+// 10 in NOTES.md), as a user sees it.
 import blame { Frame, Overflow, Rule }
 
 import ../helpers { calls, named, rule_for }

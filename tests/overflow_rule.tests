@@ -1,5 +1,5 @@
-// Checks `analyze_overflow` on drawn chains, against a slow model of rules 12 to 15 in NOTES.md
-// and against rules 10 and 17.
+// Checks `analyze_overflow` on drawn chains, against a slow model of "Stack overflows" in README.md
+// and against rules 10 and 11 in NOTES.md.
 import codec
 import random
 import sha256
