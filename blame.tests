@@ -1,4 +1,4 @@
-import ./helpers { calls, rule_for }
+import ./helpers { calls, ordinary_key, rule_for, with_lines }
 
 // A frame's name says how it's marked.
 fn rules_by_name() -> List<Rule> {
@@ -39,14 +39,12 @@ test "a frame above a boundary still shows the rule that marked it" {
     == [Marking { mark: :owned, rule: 0 }, Marking { mark: :boundary, rule: 2 }, none]
 }
 
-fn key_of(functions: Str) -> Text { report_on(functions).key }
-
 // This is what `printf '8:function1:a;8:function1:b;' | sha256sum` prints.
 const hash_of_a_b = "52a9d34efbbadfa51ab4bb1edcac6989693bc29cb8acfa5355828eaebc27eda4"
 
 test "a key depends only on the frames that remain" {
-  expect key_of(each("a b", "noise a noise b noise", "my | x | a b", "a a b a noise b"))
-    == hash_of_a_b
+  functions = each("a b", "noise a noise b noise", "my | x | a b", "a a b a noise b")
+  expect ordinary_key(functions, rules_by_name()) == hash_of_a_b
 }
 
 test "whether a frame is owned doesn't change the key" {
@@ -63,8 +61,7 @@ test "a cycle that ends partway has each frame's lowest copy listed, but not its
 }
 
 test "rules see the noise fields that the key leaves out" {
-  var chain = calls("a b c")
-  for at in 0..3 { chain[at]["line"] = "{at}" }
+  chain = with_lines("a b c")
   report = analyze(chain, [Rule { frame: [:equals("line", "2")], mark: :ignored }], ["line"])
   expect report.key == hash_of_a_b and report.culprit == 1
 }

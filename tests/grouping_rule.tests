@@ -1,7 +1,7 @@
 // Checks exactly when two chains share a key (rules 1, 2, 6 and 11 in NOTES.md), as a user sees it.
 import blame { Condition, Frame, Mark, Report, Rule, Target }
 
-import ../helpers { calls, named, rule_for }
+import ../helpers { calls, named, ordinary_key, rule_for }
 
 // With few functions and lines, frames often agree and rules often match.
 type Function = a | b | c | d
@@ -210,34 +210,33 @@ test "nearest frames that appear nowhere else are the key, whatever repeats abov
 ) {
   chain = chain_of(above) + calls("total tax")
   report = blame.analyze(chain, [], ["line"], key_depth: 2)
-  expect report.key == key_of("total tax", []) and report.key_frames == [above.size, above.size + 1]
+  expect report.key == ordinary_key("total tax")
+    and report.key_frames == [above.size, above.size + 1]
 }
 
 // The tests below show why the rule stops where it does. In each, other frames remain.
 
-fn key_of(functions: Str, rules: [Rule]) -> Text { blame.analyze(calls(functions), rules).key }
-
 test "a rule that tests a neighbor can tell depths apart" {
   rules = [Rule { frame: named("w"), frame_above: named("main"), mark: :ignored }]
-  expect key_of("main w x", rules) == key_of("main x", [])
-  expect key_of("main w w x", rules) == key_of("main w x", [])
+  expect ordinary_key("main w x", rules) == ordinary_key("main x")
+  expect ordinary_key("main w w x", rules) == ordinary_key("main w x")
 }
 
 test "a rule that marks all above or below a frame can tell depths apart" {
   below = [rule_for("*", :ignored), rule_for("x", :owned, :all_below)]
-  expect key_of("a x b", below) == key_of("b", [])
-  expect key_of("a x b a x b", below) == key_of("b a x b", [])
+  expect ordinary_key("a x b", below) == ordinary_key("b")
+  expect ordinary_key("a x b a x b", below) == ordinary_key("b a x b")
 
   above = [rule_for("*", :ignored), rule_for("x", :owned, :all_above)]
-  expect key_of("a x b", above) == key_of("a", [])
-  expect key_of("a x b a x b", above) == key_of("a x b a", [])
+  expect ordinary_key("a x b", above) == ordinary_key("a")
+  expect ordinary_key("a x b a x b", above) == ordinary_key("a x b a")
 }
 
 test "a rule that tests a noise field can tell lines apart" {
   rules = [Rule { frame: [:equals("line", "2")], mark: :ignored }]
   stack = [Call { function: :a, line: 0 }, Call { function: :b, line: 2 }]
-  expect report_on(stack, rules).key == key_of("a", [])
-  expect report_on(on_line(stack, 1), rules).key == key_of("a b", [])
+  expect report_on(stack, rules).key == ordinary_key("a")
+  expect report_on(on_line(stack, 1), rules).key == ordinary_key("a b")
 }
 
 test "a rule that tests a noise field can tell depths apart" {
@@ -246,14 +245,14 @@ test "a rule that tests a noise field can tell depths apart" {
   shallow[1]["line"] = "20"
   deep[1]["line"] = "10"
   deep[2]["line"] = "20"
-  expect blame.analyze(shallow, rules, ["line"]).key == key_of("main db", [])
-  expect blame.analyze(deep, rules, ["line"]).key == key_of("main walk db", [])
+  expect blame.analyze(shallow, rules, ["line"]).key == ordinary_key("main db")
+  expect blame.analyze(deep, rules, ["line"]).key == ordinary_key("main walk db")
 }
 
 test "a numbered frame that has only noise tells depths apart, unless it's ignored" {
   expect numbered_report("? walk db", []).key != numbered_report("? walk walk db", []).key
   expect numbered_report(each("? walk db", "? walk walk db"), [ignore_unnamed]).key
-    == key_of("walk db", [])
+    == ordinary_key("walk db")
 }
 
 test "a numbered frame that has only noise tells depths apart in a fallback key" {
@@ -263,7 +262,7 @@ test "a numbered frame that has only noise tells depths apart in a fallback key"
 
 test "ignored frames are in a fallback key" {
   rules = [rule_for("d", :boundary), rule_for("n*", :ignored)]
-  expect key_of("my d n1", rules) == "fallback-{key_of("my d n1", [])}"
-  expect key_of("my n2 d n1", rules) == "fallback-{key_of("my n2 d n1", [])}"
-  expect key_of("my d n1", rules) != key_of("my n2 d n1", rules)
+  expect ordinary_key("my d n1", rules) == "fallback-{ordinary_key("my d n1")}"
+  expect ordinary_key("my n2 d n1", rules) == "fallback-{ordinary_key("my n2 d n1")}"
+  expect ordinary_key("my d n1", rules) != ordinary_key("my n2 d n1", rules)
 }

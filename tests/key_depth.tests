@@ -1,12 +1,8 @@
 // Examples of how a key depth groups errors ("Key depth" in README.md, and rules 2 and 11 in
 // NOTES.md), as a user sees it.
-import blame { Frame, Mark, Overflow, Report, Rule }
+import blame { Overflow, Report, Rule }
 
-import ../helpers { calls, rule_for }
-
-fn marking(functions: Str, mark: Mark) -> List<Rule> {
-  functions.words().map(function => rule_for(function, mark))
-}
+import ../helpers { calls, marking, ordinary_key, with_lines }
 
 fn at_depth(key_depth: Size, functions: Str, rules: [Rule] = []) -> Report {
   blame.analyze(calls(functions), rules, key_depth: key_depth)
@@ -16,13 +12,11 @@ fn without_depth(functions: Str, rules: [Rule] = []) -> Report {
   blame.analyze(calls(functions), rules)
 }
 
-fn key_of(functions: Str) -> Text { without_depth(functions).key }
-
 test "errors that differ only above the nearest frames share a key" {
   rules = marking("*", :owned)
   chains = ["main web cart total tax", "cron invoice total tax", "main web cart quote tax"]
   [web, cron, quote] = chains.map(chain => at_depth(2, chain, rules)) else panic("three chains")
-  expect web.key_frames == [3, 4] and web.culprit == 4 and web.key == key_of("total tax")
+  expect web.key_frames == [3, 4] and web.culprit == 4 and web.key == ordinary_key("total tax")
   expect cron.key_frames == [2, 3] and cron.key == web.key
   expect quote.key != web.key
 
@@ -40,7 +34,7 @@ test "discarded frames don't count toward the depth" {
   chain = "main serve cart total wrap tax log"
   report = at_depth(2, chain, rules)
   expect report.boundary == 1 and report.culprit == 5
-  expect report.key_frames == [3, 5] and report.key == key_of("total tax")
+  expect report.key_frames == [3, 5] and report.key == ordinary_key("total tax")
 
   deeper = at_depth(4, chain, rules)
   expect deeper == without_depth(chain, rules) and deeper.key_frames == [2, 3, 5]
@@ -71,12 +65,6 @@ test "a fallback key has the whole chain at any depth" {
   expect at_depth(1, "", rules) == without_depth("", rules)
 }
 
-fn with_lines(functions: Str) -> List<Frame> {
-  var chain = calls(functions)
-  for at in 0..chain.size { chain[at]["line"] = "{at}" }
-  chain
-}
-
 test "the nearest frames agree apart from noise" {
   long = with_lines("main cart total tax")
   short = with_lines("cron total tax")
@@ -87,22 +75,22 @@ test "the nearest frames agree apart from noise" {
 test "a recursion doesn't push its callers out of the key" {
   copies = each(1, 2, 3, 50)
   direct = at_depth(2, "cart total {"tax ".repeat(copies)}")
-  expect direct.key == key_of("total tax") and direct.key_frames == [1, 1 + copies]
+  expect direct.key == ordinary_key("total tax") and direct.key_frames == [1, 1 + copies]
 
   mutual = with_lines("main cart {"walk visit ".repeat(copies)} tax")
-  expect blame.analyze(mutual, [], ["line"], 4).key == key_of("cart walk visit tax")
+  expect blame.analyze(mutual, [], ["line"], 4).key == ordinary_key("cart walk visit tax")
 }
 
 test "the key frames are among the last frames, wherever those give the same key" {
   chain = "main a b c a b c a"
   expect without_depth(chain).key_frames == [0, 1, 5, 6, 7]
   expect at_depth(4, chain).key_frames == [4, 5, 6, 7]
-  expect at_depth(4, chain).key == key_of("a b c a")
+  expect at_depth(4, chain).key == ordinary_key("a b c a")
 }
 
 test "frames above the nearest decide what's a repeat" {
-  expect at_depth(3, "x a b a").key == key_of("a b a")
-  expect at_depth(3, "b a b a").key == key_of("b a")
+  expect at_depth(3, "x a b a").key == ordinary_key("a b a")
+  expect at_depth(3, "b a b a").key == ordinary_key("b a")
 }
 
 fn overflow_at_depth(key_depth: Size, functions: Str, rules: [Rule]) -> Overflow {
@@ -114,7 +102,7 @@ fn save_into_ignored_loop() -> List<Rule> { marking("save", :owned) + marking("x
 test "the depth applies to the kept frames of a call into an ignored loop" {
   web = overflow_at_depth(1, "web save {"x y ".repeat(5)}", save_into_ignored_loop())
   expect web.loop_frames == [6, 7] and web.report.culprit == 1
-  expect web.report.key_frames == [1] and web.report.key == key_of("save")
+  expect web.report.key_frames == [1] and web.report.key == ordinary_key("save")
 
   cron = overflow_at_depth(1, "cron job save {"x y ".repeat(6)}", save_into_ignored_loop())
   expect cron.loop_frames == [8, 9] and cron.report.culprit == 2
@@ -124,13 +112,13 @@ test "the depth applies to the kept frames of a call into an ignored loop" {
 test "neither repeats among the kept frames nor frames in the bottom count toward the depth" {
   found =
     overflow_at_depth(2, "main web save save {"x y ".repeat(9)} log", save_into_ignored_loop())
-  expect found.report.key_frames == [1, 3] and found.report.key == key_of("web save")
+  expect found.report.key_frames == [1, 3] and found.report.key == ordinary_key("web save")
 }
 
 test "an overflow with no loop gets the ordinary report at its depth" {
   found = overflow_at_depth(1, "main cart total tax", save_into_ignored_loop())
   expect found.loop_frames.is_empty() and found.report.key_frames == [3]
-  expect found.report.key == key_of("tax")
+  expect found.report.key == ordinary_key("tax")
   expect found.report == at_depth(1, "main cart total tax", save_into_ignored_loop())
 }
 

@@ -1,22 +1,12 @@
 // Examples of how overflows are grouped and blamed ("Stack overflows" in README.md, and rules 2 and
 // 10 in NOTES.md), as a user sees it.
-import blame { Frame, Overflow, Rule }
+import blame { Overflow, Rule }
 
-import ../helpers { calls, named, rule_for }
+import ../helpers { calls, marking, named, ordinary_key, overflow, overflow_key, with_lines }
 
 const all_owned: List<Rule> = [Rule { mark: :owned }]
 
 fn turns(cycle: Str, count: Int) -> Text { "{cycle} ".repeat(count) }
-
-fn marking(functions: Str, mark: blame.Mark) -> List<Rule> {
-  functions.words().map(function => rule_for(function, mark))
-}
-
-fn overflow(functions: Str, rules: [Rule] = []) -> Overflow {
-  blame.analyze_overflow(calls(functions), rules)
-}
-
-fn key_of(functions: Str, rules: [Rule] = []) -> Text { overflow(functions, rules).report.key }
 
 // These are what `printf '8:function1:a;8:function1:b;8:function1:c;' | sha256sum` prints, and so
 // on.
@@ -51,7 +41,7 @@ test "the first frame by its fields is blamed, unless another is owned" {
 
   owned = overflow(turns("b ab", 3), marking("b", :owned)).report
   expect owned.culprit == 2 and owned.key == found.report.key
-  expect key_of(turns("b ab x", 3)) != found.report.key
+  expect overflow_key(turns("b ab x", 3)) != found.report.key
 }
 
 test "two of my functions that overflow the same library loop stay apart" {
@@ -62,7 +52,7 @@ test "two of my functions that overflow the same library loop stay apart" {
 
   in_helper = overflow("save {turns("x y", 4)} get", rules).report
   expect in_helper.key == found.report.key and in_helper.culprit == 0
-  expect key_of("load {turns("x y", 4)}", rules) != found.report.key
+  expect overflow_key("load {turns("x y", 4)}", rules) != found.report.key
 }
 
 test "a call into an ignored loop gets the ordinary key of what's kept" {
@@ -70,7 +60,7 @@ test "a call into an ignored loop gets the ordinary key of what's kept" {
   found = overflow("save {turns("x y", 4)} get", rules)
   expect found.loop_frames == [5, 6] and found.report.key_frames == [0]
   expect found.report.culprit == 0 and not found.report.is_fallback
-  expect found.report.key == blame.analyze(calls("save"), rules).key
+  expect found.report.key == ordinary_key("save", rules)
 }
 
 test "if nothing is kept, a fallback key is made from the loop" {
@@ -79,8 +69,8 @@ test "if nothing is kept, a fallback key is made from the loop" {
   expect found.report.is_fallback and found.report.culprit is none
   expect found.loop_frames == [2, 3] and found.report.key_frames == [2, 3]
   expect found.report.key == "fallback-loop-{hash_of_x_y}"
-  expect key_of("y {turns("x y", 3)}", rules) == found.report.key
-  expect key_of(turns("x z", 3), rules) != found.report.key
+  expect overflow_key("y {turns("x y", 3)}", rules) == found.report.key
+  expect overflow_key(turns("x z", 3), rules) != found.report.key
 }
 
 test "a boundary in the bottom still discards everything above it" {
@@ -97,12 +87,10 @@ test "with no loop, the report is the ordinary one" {
 }
 
 test "copies of a loop frame agree apart from noise" {
-  var chain = calls("v a v r v r v a v a v r")
-  for at in 0..chain.size { chain[at]["line"] = "{at}" }
-
+  chain = with_lines("v a v r v r v a v a v r")
   found = blame.analyze_overflow(chain, [], noise_fields: ["line"])
   expect found.loop_frames == [5, 6, 7] and found.report.culprit == 7
-  expect found.report.key == key_of(turns("r a v", 3))
+  expect found.report.key == overflow_key(turns("r a v", 3))
   expect blame.analyze_overflow(chain, []).loop_frames.is_empty()
 }
 
@@ -111,7 +99,7 @@ test "a copy that's marked differently in the bottom isn't in the key" {
   found = overflow("{turns("a w", 4)} log", rules)
   expect found.loop_frames == [4, 5] and found.report.key_frames == [4]
   expect found.report.culprit == 4 and found.report.marks[7] is none
-  expect found.report.key == key_of("a a a")
+  expect found.report.key == overflow_key("a a a")
 }
 
 test "the culprit may be above its frame's lowest kept copy, which is the key frame" {
@@ -121,22 +109,22 @@ test "the culprit may be above its frame's lowest kept copy, which is the key fr
 }
 
 test "the same frames looping in another order share a key" {
-  expect key_of(turns(each("a c b", "a b a c"), 3)) == "loop-{hash_of_a_b_c}"
+  expect overflow_key(turns(each("a c b", "a b a c"), 3)) == "loop-{hash_of_a_b_c}"
 }
 
 test "overflows that differ only in the bottom share a key, even if that's what ran away" {
   found = overflow(turns("walk", 700) + turns(each("save", "load"), 300), all_owned)
   expect found.loop_frames == [666] and found.report.key_frames == [666]
   expect found.report.culprit == 666 and not found.report.is_fallback
-  expect found.report.key == key_of(turns("walk", 1000), all_owned)
+  expect found.report.key == overflow_key(turns("walk", 1000), all_owned)
 }
 
 test "a fallback loop key ignores everything outside the loop" {
   mine = each("save", "load")
-  stopped_in_mine = key_of("{turns("x y", 9)} {mine}", all_owned + marking("x y", :ignored))
+  stopped_in_mine = overflow_key("{turns("x y", 9)} {mine}", all_owned + marking("x y", :ignored))
   expect stopped_in_mine == "fallback-loop-{hash_of_x_y}"
 
-  entered_from_mine = key_of("{mine} {turns("x y", 9)}", all_owned + marking("y", :boundary))
+  entered_from_mine = overflow_key("{mine} {turns("x y", 9)}", all_owned + marking("y", :boundary))
   expect entered_from_mine == "fallback-loop-{hash_of_x_y}"
 }
 
@@ -153,7 +141,7 @@ test "a cycle that was cut short isn't taken for a smaller one" {
   found = overflow(functions, all_owned)
   expect found.loop_frames == [5, 6, 7, 8, 9] and found.report.key_frames == found.loop_frames
   expect found.report.culprit == culprit and found.report.key == "loop-{hash_of_a_b_c_d_e}"
-  expect found.report.key == key_of(turns("a b c d e", 3), all_owned)
+  expect found.report.key == overflow_key(turns("a b c d e", 3), all_owned)
 }
 
 test "a cycle that was cut short has one key wherever it stopped, at any key depth" {
@@ -166,14 +154,14 @@ test "a cycle that was cut short has one key wherever it stopped, at any key dep
   found = blame.analyze_overflow(calls(functions), all_owned, key_depth: each(0, 1))
   expect found.loop_frames == [3, 4, 5, 6] and found.report.key_frames == found.loop_frames
   expect found.report.culprit == culprit and found.report.key == "loop-{hash_of_a_b_c_d}"
-  expect found.report.key == key_of(turns("a b c d", 3), all_owned)
+  expect found.report.key == overflow_key(turns("a b c d", 3), all_owned)
 }
 
 test "a cycle only has to reach the bottom's first frame" {
   found = overflow("{turns("a b c", 2)} a b log put", all_owned)
   expect found.loop_frames == [4, 5, 6] and found.report.culprit == 6
   expect found.report.key == "loop-{hash_of_a_b_c}"
-  expect found.report.key == key_of(turns("a b c", 3), all_owned)
+  expect found.report.key == overflow_key(turns("a b c", 3), all_owned)
 }
 
 test "an ignored frame is in a short chain's loop, but not in its key" {
@@ -181,7 +169,7 @@ test "an ignored frame is in a short chain's loop, but not in its key" {
   found = overflow("{turns("a b c d", 2)} a b", rules)
   expect found.loop_frames == [3, 4, 5, 6] and found.report.key_frames == [3, 5, 6]
   expect found.report.culprit == 3 and found.report.key == "loop-{hash_of_b_c_d}"
-  expect found.report.key == key_of(turns("a b c d", 3), rules)
+  expect found.report.key == overflow_key(turns("a b c d", 3), rules)
 }
 
 test "a short chain's fallback key is made from its whole loop" {
@@ -189,16 +177,14 @@ test "a short chain's fallback key is made from its whole loop" {
   report = overflow("{turns("a b c d", 2)} a b", rules).report
   expect report.is_fallback and report.culprit is none and report.key_frames == [3, 4, 5, 6]
   expect report.key == "fallback-loop-{hash_of_a_b_c_d}"
-  expect report.key == key_of(turns("a b c d", 3), rules)
+  expect report.key == overflow_key(turns("a b c d", 3), rules)
 }
 
 test "a short chain's turns agree apart from noise" {
-  var chain = calls("a b a b")
-  for at in 0..chain.size { chain[at]["line"] = "{at}" }
-
+  chain = with_lines("a b a b")
   found = blame.analyze_overflow(chain, all_owned, noise_fields: ["line"])
   expect found.loop_frames == [1, 2] and found.report.culprit == 2
-  expect found.report.key == key_of(turns("a b", 3), all_owned)
+  expect found.report.key == overflow_key(turns("a b", 3), all_owned)
   expect blame.analyze_overflow(chain, all_owned)
     == Overflow { loop_frames: [], report: blame.analyze(chain, all_owned) }
 }
@@ -220,5 +206,5 @@ test "a short chain that doesn't open with a cycle has no loop" {
 test "loop frames that fill the middle are the whole loop, even if the chain opens with a cycle" {
   found = overflow(turns("a a a e a a", 2), all_owned)
   expect found.loop_frames == [7] and found.report.key_frames == [7] and found.report.culprit == 7
-  expect found.report.key == key_of("a a a", all_owned)
+  expect found.report.key == overflow_key("a a a", all_owned)
 }
