@@ -1,7 +1,8 @@
-// Checks exactly when two chains share a key (rules 1, 2, 6 and 11 in NOTES.md), as a user sees it.
+// Checks on drawn chains exactly when two of them share a key (rules 1, 2, 6 and 11 in NOTES.md),
+// as a user sees it. grouping_limits.tests has examples of where rule 1 stops.
 import blame { Condition, Frame, Mark, Report, Rule, Target }
 
-import ../helpers { calls, named, ordinary_key, rule_for }
+import ../helpers { calls, ignore_unnamed, named, numbered_report, ordinary_key, rule_for }
 
 // With few functions and lines, frames often agree and rules often match.
 type Function = a | b | c | d
@@ -93,23 +94,6 @@ test "under local rules, recursion changes no key, even at other lines" (
       == report_on(before + stretch + after, rules, key_depth).key
   }
 }
-
-// Numbers the frames up from the error, as a debugger does. A `?` has only that and an address.
-fn numbered(functions: Str) -> List<Frame> {
-  var chain = calls(functions)
-  for at in 0..chain.size {
-    if chain[at]["function"] == "?" { chain[at] = Map.of_pairs([("address", "0x10")]) }
-    chain[at]["number"] = "{chain.size - 1 - at}"
-  }
-
-  chain
-}
-
-fn numbered_report(functions: Str, rules: [Rule], key_depth: Size = 0) -> Report {
-  blame.analyze(numbered(functions), rules, ["number", "address"], key_depth)
-}
-
-const ignore_unnamed = Rule { frame: [:missing("function")], mark: :ignored }
 
 // A call on line 0 stands for a frame that has only noise.
 fn with_unnamed(stack: [Call]) -> Text {
@@ -212,57 +196,4 @@ test "nearest frames that appear nowhere else are the key, whatever repeats abov
   report = blame.analyze(chain, [], ["line"], key_depth: 2)
   expect report.key == ordinary_key("total tax")
     and report.key_frames == [above.size, above.size + 1]
-}
-
-// The tests below show why the rule stops where it does. In each, other frames remain.
-
-test "a rule that tests a neighbor can tell depths apart" {
-  rules = [Rule { frame: named("w"), frame_above: named("main"), mark: :ignored }]
-  expect ordinary_key("main w x", rules) == ordinary_key("main x")
-  expect ordinary_key("main w w x", rules) == ordinary_key("main w x")
-}
-
-test "a rule that marks all above or below a frame can tell depths apart" {
-  below = [rule_for("*", :ignored), rule_for("x", :owned, :all_below)]
-  expect ordinary_key("a x b", below) == ordinary_key("b")
-  expect ordinary_key("a x b a x b", below) == ordinary_key("b a x b")
-
-  above = [rule_for("*", :ignored), rule_for("x", :owned, :all_above)]
-  expect ordinary_key("a x b", above) == ordinary_key("a")
-  expect ordinary_key("a x b a x b", above) == ordinary_key("a x b a")
-}
-
-test "a rule that tests a noise field can tell lines apart" {
-  rules = [Rule { frame: [:equals("line", "2")], mark: :ignored }]
-  stack = [Call { function: :a, line: 0 }, Call { function: :b, line: 2 }]
-  expect report_on(stack, rules).key == ordinary_key("a")
-  expect report_on(on_line(stack, 1), rules).key == ordinary_key("a b")
-}
-
-test "a rule that tests a noise field can tell depths apart" {
-  rules = [Rule { frame: [:equals("line", "20")], mark: :ignored }]
-  var shallow = calls("main walk db"), deep = calls("main walk walk db")
-  shallow[1]["line"] = "20"
-  deep[1]["line"] = "10"
-  deep[2]["line"] = "20"
-  expect blame.analyze(shallow, rules, ["line"]).key == ordinary_key("main db")
-  expect blame.analyze(deep, rules, ["line"]).key == ordinary_key("main walk db")
-}
-
-test "a numbered frame that has only noise tells depths apart, unless it's ignored" {
-  expect numbered_report("? walk db", []).key != numbered_report("? walk walk db", []).key
-  expect numbered_report(each("? walk db", "? walk walk db"), [ignore_unnamed]).key
-    == ordinary_key("walk db")
-}
-
-test "a numbered frame that has only noise tells depths apart in a fallback key" {
-  rules = [ignore_unnamed, rule_for("*", :ignored)]
-  expect numbered_report("? walk db", rules).key != numbered_report("? walk walk db", rules).key
-}
-
-test "ignored frames are in a fallback key" {
-  rules = [rule_for("d", :boundary), rule_for("n*", :ignored)]
-  expect ordinary_key("my d n1", rules) == "fallback-{ordinary_key("my d n1")}"
-  expect ordinary_key("my n2 d n1", rules) == "fallback-{ordinary_key("my n2 d n1")}"
-  expect ordinary_key("my d n1", rules) != ordinary_key("my n2 d n1", rules)
 }
