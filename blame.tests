@@ -1,4 +1,4 @@
-import ./helpers { calls, ordinary_key, rule_for, with_lines }
+import ./helpers { calls, named, ordinary_key, rule_for, with_lines }
 
 // A frame's name says how it's marked.
 fn rules_by_name() -> List<Rule> {
@@ -34,6 +34,16 @@ test "a later rule can take a boundary away, or bring an ignored frame back" {
   expect analyze(chain, rules_by_name() + [rule_for("noise", :owned)]).culprit == 2
 }
 
+test "a later, broader rule removes a boundary, unless the boundary's rule goes last" {
+  chain = calls("main serve save log")
+  rules = [rule_for("serve", :boundary), rule_for("log", :owned, :all_above)]
+  removed = analyze(chain, rules)
+  expect removed.boundary is none and removed.key_frames == [0, 1, 2, 3] and removed.culprit == 2
+
+  swapped = analyze(chain, rules.reversed())
+  expect swapped.boundary == 1 and swapped.key_frames == [2, 3] and swapped.culprit == 2
+}
+
 test "a frame above a boundary still shows the rule that marked it" {
   expect report_on("my | lib").marks
     == [Marking { mark: :owned, rule: 0 }, Marking { mark: :boundary, rule: 2 }, none]
@@ -56,6 +66,13 @@ test "a report lists the frames in its key" {
   expect report.key_frames == [2, 6, 7, 8] and not report.is_fallback
 }
 
+test "the culprit may be a copy that isn't among the key frames" {
+  rules = [Rule { frame: named("my"), frame_above: named("main"), mark: :owned }]
+  report = analyze(calls("main my my lib"), rules)
+  expect report.culprit == 1 and report.key_frames == [0, 2, 3]
+  expect report.key == ordinary_key("main my lib")
+}
+
 test "a cycle that ends partway has each frame's lowest copy listed, but not its whole last turn" {
   expect report_on("main a b c a b c a").key_frames == [0, 1, 5, 6, 7]
 }
@@ -76,6 +93,21 @@ test "a chain whose frames are all discarded gets a flagged key of its own" {
 test "a fallback key folds repeats too, and is never an ordinary key" {
   report = analyze(calls("a b a b"), [rule_for("*", :ignored)])
   expect report.key == "fallback-{hash_of_a_b}" and report.key_frames == [2, 3]
+}
+
+test "the empty chain gets one fallback key from both analyses, at any key depth" {
+  key_depth: Size = each(0, 3)
+  report = Report {
+    key: "fallback-e3b0c44298fc1c149afbf4c8996fb92427ae41e4649b934ca495991b7852b855",
+    is_fallback: true,
+    key_frames: [],
+    culprit: none,
+    boundary: none,
+    marks: [],
+  }
+
+  expect analyze([], [], key_depth: key_depth) == report
+  expect analyze_overflow([], [], key_depth: key_depth) == Overflow { loop_frames: [], report }
 }
 
 type Name = my1 | my2 | lib1 | lib2 | noise1 | noise2

@@ -1,10 +1,10 @@
 // Examples of how overflows are grouped and blamed ("Stack overflows" in README.md, and rules 2 and
 // 10 in NOTES.md), as a user sees it. short_overflow.tests has the chains with under three turns.
-import blame { Rule }
+import blame { Overflow, Rule }
 
 import ../helpers {
-  all_owned, calls, hash_of_a_b_c, marking, named, ordinary_key, overflow, overflow_key, turns,
-  with_lines,
+  all_owned, calls, hash_of_a_b_c, ignore_unnamed, marking, named, numbered, ordinary_key, overflow,
+  overflow_key, turns, with_lines,
 }
 
 // These are what `printf '8:function4:save;8:function1:x;8:function1:y;' | sha256sum` prints, and
@@ -48,6 +48,16 @@ test "two of my functions that overflow the same library loop stay apart" {
   in_helper = overflow("save {turns("x y", 4)} get", rules).report
   expect in_helper.key == found.report.key and in_helper.culprit == 0
   expect overflow_key("load {turns("x y", 4)}", rules) != found.report.key
+}
+
+test "a loop's key doesn't say whether my frame was in the loop or above it" {
+  rules = marking("save", :owned)
+  inside = overflow(turns("save x y", 3), rules)
+  expect inside.loop_frames == [3, 4, 5] and inside.report.key_frames == [3, 4, 5]
+  expect inside.report.culprit == 3 and inside.report.key == "loop-{hash_of_save_x_y}"
+
+  above = overflow("save {turns("x y", 4)}", rules)
+  expect above.loop_frames == [4, 5] and above.report.key == inside.report.key
 }
 
 test "a call into an ignored loop gets the ordinary key of what's kept" {
@@ -121,6 +131,25 @@ test "a fallback loop key ignores everything outside the loop" {
 
   entered_from_mine = overflow_key("{mine} {turns("x y", 9)}", all_owned + marking("y", :boundary))
   expect entered_from_mine == "fallback-loop-{hash_of_x_y}"
+}
+
+fn numbered_overflow(functions: Str, rules: [Rule]) -> Overflow {
+  blame.analyze_overflow(numbered(functions), rules, ["number", "address"])
+}
+
+test "a numbered frame of only noise above a loop tells depths apart, unless it's ignored" {
+  rules = marking("x y", :ignored)
+  shallow = numbered_overflow("? {turns("x y", 4)}", rules)
+  deep = numbered_overflow("? {turns("x y", 5)}", rules)
+  expect shallow.loop_frames == [4, 5] and deep.loop_frames == [6, 7]
+  expect shallow.report.key_frames == [0] and shallow.report.culprit == 0
+  expect deep.report.key_frames == [0] and deep.report.culprit == 0
+  expect shallow.report.key != deep.report.key
+
+  ignoring = rules + [ignore_unnamed]
+  key = numbered_overflow("? {turns("x y", each(4, 5))}", ignoring).report.key
+  expect key == "fallback-loop-{hash_of_x_y}"
+  expect key == numbered_overflow(turns("x y", 3), ignoring).report.key
 }
 
 test "a loop that doesn't reach all three parts isn't found" {

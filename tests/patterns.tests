@@ -1,7 +1,7 @@
 // Checks what a pattern matches against a slow model that's written from README.md.
 import blame
 
-import ../helpers { rule_for }
+import ../helpers { calls, rule_for }
 
 fn is_like(text: Str, pattern: Str) -> Bool {
   chain = [Map<Text, Text>.of_pairs([("function", text)])]
@@ -37,4 +37,10 @@ test "every short pattern matches just what the model does" {
       expect is_like(text, pattern) == plain_is_like(text.char_list(), pattern.char_list())
     }
   }
+}
+
+test "a backslash that ends a pattern matches a literal one" {
+  report = blame.analyze(calls(`dir\ dir dir\x`), [rule_for(`dir\`, :owned)])
+  expect report.marks.map(marking => marking is not none) == [true, false, false]
+  expect report.culprit == 0
 }

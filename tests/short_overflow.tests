@@ -1,6 +1,6 @@
 // Examples of overflows that hold under three turns of their cycle ("Stack overflows" in
 // README.md, and rule 10 in NOTES.md), as a user sees them.
-import blame { Overflow }
+import blame { Overflow, Rule }
 
 import ../helpers {
   all_owned, calls, hash_of_a_b_c, marking, overflow, overflow_key, turns, with_lines,
@@ -55,6 +55,22 @@ test "a short chain's fallback key is made from its whole loop" {
   expect report.is_fallback and report.culprit is none and report.key_frames == [3, 4, 5, 6]
   expect report.key == "fallback-loop-{hash_of_a_b_c_d}"
   expect report.key == overflow_key(turns("a b c d", 3), rules)
+}
+
+test "a copy in the top of a short chain can be the whole core" {
+  rules = [Rule { mark: :ignored }, Rule { frame: [:equals("line", "1")], mark: :owned }]
+  found = blame.analyze_overflow(calls("a b@1 c d a b c d a b"), rules, noise_fields: ["line"])
+  expect found.loop_frames == [3, 4, 5, 6] and found.report.key_frames == [1]
+  expect found.report.culprit == 1 and found.report.key.starts_with("loop-")
+  expect found.report.key == overflow_key("b b b")
+}
+
+test "a boundary in a short chain's cycle leaves a fallback key of the whole loop" {
+  found = overflow("{turns("a b c d", 2)} a b", marking("c", :boundary))
+  expect found.loop_frames == [3, 4, 5, 6] and found.report.key_frames == [3, 4, 5, 6]
+  expect found.report.boundary == 6 and found.report.is_fallback and found.report.culprit is none
+  expect found.report.key == "fallback-loop-{hash_of_a_b_c_d}"
+  expect found.report.key == overflow_key(turns("a b c d", 3), marking("*", :ignored))
 }
 
 test "a short chain's turns agree apart from noise" {
