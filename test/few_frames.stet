@@ -4,6 +4,8 @@ import tasks
 
 import blame { Frame }
 
+import ./helpers { frame }
+
 const different = 18
 const piece_size = (1 << different) - 1
 
@@ -29,7 +31,7 @@ fn draw_piece(edit rng: random.Rng) -> List<Int> {
 fn draw_chain(seed: Int) -> List<Frame> {
   var rng = random.new(u64(seed)), numbers = List<Int>()
   for _ in 0..3 { numbers += draw_piece(edit rng) }
-  numbers.map(number => Map<Text, Text>.of_pairs([("function", "f{number}")]))
+  numbers.map(number => frame("f{number}"))
 }
 
 fn main() {

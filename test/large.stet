@@ -1,15 +1,9 @@
 // Runs long chains through the built package.
-import blame { Frame, Report, Rule }
+import blame { Report, Rule }
+
+import ./helpers { check, frame, timed }
 
 const million = 1_000_000
-
-// README.md promises a few seconds at most for each of these chains. The rest is for a slow
-// machine.
-const time_limit = 30s
-
-data Failed { check: Text }
-
-fn frame(function: Str) -> Frame { Map.of_pairs([("function", function)]) }
 
 // A chain whose frames are named for these numbers, between a `main` and a `raise`.
 fn analyze(numbers: [Int], key_depth: Size = 0) -> Report {
@@ -21,11 +15,7 @@ fn analyze(numbers: [Int], key_depth: Size = 0) -> Report {
     Rule { frame_below: [:equals("function", "raise")], mark: :owned },
   ]
 
-  began = Clock.monotonic()
-  report = blame.analyze(chain, rules, key_depth: key_depth)
-  took = Clock.monotonic() - began
-  check("{chain.size} frames take under {time_limit}, and not {took}", took < time_limit)
-  report
+  timed(chain, frames => blame.analyze(frames, rules, key_depth: key_depth))
 }
 
 // 0 1 0 2 0 1 0 and so on. Each number doubles the length, and nothing in it can be folded.
@@ -33,10 +23,6 @@ fn unfoldable(different: Int) -> List<Int> {
   var numbers = List<Int>()
   for number in 0..different { numbers += [number] + copy numbers }
   numbers
-}
-
-fn check(name: Str, has_passed: Bool) {
-  if not has_passed { fail Failed { check: name } }
 }
 
 fn main() {

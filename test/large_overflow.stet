@@ -1,17 +1,12 @@
 // Runs long overflows through the built package.
 import blame { Frame, Overflow, Rule }
 
+import ./helpers { check, frame, timed }
+
 const million = 1_000_000
-
-// README.md promises a second or two for each of these chains. The rest is for a slow machine.
-const time_limit = 30s
-
-data Failed { check: Text }
 
 const owned = Rule { mark: :owned }
 const ignored = Rule { frame: [:like("function", "f*")], mark: :ignored }
-
-fn frame(function: Str) -> Frame { Map.of_pairs([("function", function)]) }
 
 // A cycle of this many different frames, which stops at this depth.
 fn cycle(period: Int, depth: Int) -> List<Frame> {
@@ -19,15 +14,7 @@ fn cycle(period: Int, depth: Int) -> List<Frame> {
 }
 
 fn analyze(chain: [Frame], rules: [Rule], key_depth: Size = 0) -> Overflow {
-  began = Clock.monotonic()
-  found = blame.analyze_overflow(chain, rules, key_depth: key_depth)
-  took = Clock.monotonic() - began
-  check("{chain.size} frames take under {time_limit}, and not {took}", took < time_limit)
-  found
-}
-
-fn check(name: Str, has_passed: Bool) {
-  if not has_passed { fail Failed { check: name } }
+  timed(chain, frames => blame.analyze_overflow(frames, rules, key_depth: key_depth))
 }
 
 fn main() {
