@@ -4,7 +4,7 @@
 
 import ./fold { is_increasing }
 import ./identity { Field, Fields }
-import ./matches { longest_matches }
+import ./prefixes { find_longest_prefixes }
 
 // The copies of loop frames that count: those in the middle, and for an opening cycle those in the
 // top too, which is every frame above the bottom. It's empty if there's no loop.
@@ -85,7 +85,7 @@ pub fn find_loop_copies(frames: [Fields]) -> List<Size> {
 fn has_opening_cycle(frames: [Fields]) -> Bool {
   claim result == opens_with_a_cycle(frames)
 
-  repeated = longest_matches(frames)
+  repeated = find_longest_prefixes(frames)
   for turn in 1..frames.size {
     if repeated[turn] >= turn and turn + repeated[turn] > bottom_start(frames.size) { return true }
   }
