@@ -27,6 +27,7 @@ import ./loops {
 import ./marks { apply_rules, are_last_marks }
 import ./repeats { plain_fold }
 import ./rules
+import ./thirds { bottom_start }
 
 pub type Frame = rules.Frame
 pub type Condition = rules.Condition
@@ -208,7 +209,7 @@ pub fn analyze_overflow(
   prove frames == fields
   prove copies == in_loop
   prove core == in_loop.filter(at => remains(marks, at))
-  prove every at in core { remains(marks, at) and at < chain.size - chain.size / 3 }
+  prove every at in core { remains(marks, at) and at < bottom_start(chain.size) }
   prove every at in core { kept.has(at) }
   prove every at in kept { remains(marks, at) }
   prove if not core.is_empty() { kept.has(core[0]) }

@@ -2,8 +2,8 @@
 
 import ./fold { is_increasing }
 import ./identity { Field, Fields }
-import ./loops { bottom_start }
 import ./marks { Marking }
+import ./thirds { bottom_start, find_bottom_start }
 
 // Whether a frame is neither ignored, nor a boundary, nor above one.
 pub spec fn remains(marks: [Marking?], at: Int) -> Bool {
@@ -92,19 +92,19 @@ pub spec fn is_right_culprit(culprit: Size?, marks: [Marking?]) -> Bool {
 
 // The frames of an overflow that remain, and aren't in its bottom.
 pub spec fn kept_positions(marks: [Marking?]) -> [Int] {
-  claim every at in 0..marks.size - marks.size / 3 {
+  claim every at in 0..bottom_start(marks.size) {
     if remains(marks, at) { result.has(at) }
   }
 
-  range_list(0, marks.size - marks.size / 3).filter(at => remains(marks, at))
+  range_list(0, bottom_start(marks.size)).filter(at => remains(marks, at))
 }
 
 pub fn find_kept(marks: [Marking?]) -> List<Size> {
   claim result == kept_positions(marks)
   claim is_increasing(result) and every at in result { remains(marks, at) }
 
-  above_bottom = List<Size>.filled_by(bottom_start(marks.size), at => Size(at))
-  prove above_bottom == range_list(0, marks.size - marks.size / 3)
+  above_bottom = List<Size>.filled_by(find_bottom_start(marks.size), at => Size(at))
+  prove above_bottom == range_list(0, bottom_start(marks.size))
   remaining_among(marks, above_bottom)
 }
 

@@ -1,19 +1,19 @@
-// Finds the loop in an overflow's chain. Its first third is the *top*, as many frames at its end
-// are the *bottom*, and the rest is the *middle*. A *loop frame* has a copy in all three parts,
-// or else is in a cycle that the chain opens with, whose turns may be too long for each part.
+// Finds the loop in an overflow's chain. A *loop frame* has a copy in all three of the chain's
+// parts, or else is in a cycle that the chain opens with, whose turns may be too long for each
+// part.
 
 import ./fold { is_increasing }
 import ./identity { Field, Fields }
 import ./prefixes { find_longest_prefixes }
+import ./thirds { bottom_start, find_bottom_start, find_middle_start, middle_start }
 
 // The copies of loop frames that count: those in the middle, and for an opening cycle those in the
 // top too, which is every frame above the bottom. It's empty if there's no loop.
 pub spec fn loop_copies(frames: [List<Field>]) -> [Int] {
-  third = frames.size / 3
-  middle = range_list(third, frames.size - third)
+  middle = range_list(middle_start(frames.size), bottom_start(frames.size))
   copies = middle.filter(at => is_in_top_and_bottom(frames, at))
   if copies.size < middle.size and opens_with_a_cycle(frames) {
-    return range_list(0, frames.size - third)
+    return range_list(0, bottom_start(frames.size))
   }
 
   if 2 * copies.size > middle.size { copies } else { [] }
@@ -22,7 +22,7 @@ pub spec fn loop_copies(frames: [List<Field>]) -> [Int] {
 // Whether the chain repeats one stretch from its first frame on, for at least two whole turns, and
 // at least through the bottom's first frame.
 pub spec fn opens_with_a_cycle(frames: [List<Field>]) -> Bool {
-  bottom = frames.size - frames.size / 3
+  bottom = bottom_start(frames.size)
   any turn in 1..frames.size { repeats_up_to(frames, turn, max(2 * turn, bottom + 1)) }
 }
 
@@ -31,10 +31,9 @@ pub spec fn repeats_up_to(frames: [List<Field>], turn: Int, end: Int) -> Bool {
 }
 
 pub spec fn is_in_top_and_bottom(frames: [List<Field>], at: Int) -> Bool {
-  third = frames.size / 3
   frames.get(at) is some(frame)
-    and frames[..third].has(frame)
-    and frames[frames.size - third..].has(frame)
+    and frames[..middle_start(frames.size)].has(frame)
+    and frames[bottom_start(frames.size)..].has(frame)
 }
 
 // Those of the positions whose frames agree with one of the wanted ones.
@@ -54,16 +53,12 @@ pub spec fn are_lowest_copies(listed: [Size], frames: [List<Field>], positions: 
     }
 }
 
-pub fn middle_start(size: Size) -> Size { size / 3 }
-
-pub fn bottom_start(size: Size) -> Size { size - size / 3 }
-
 pub fn find_loop_copies(frames: [Fields]) -> List<Size> {
   claim result == loop_copies(frames)
   claim is_increasing(result) and every at in result { at < bottom_start(frames.size) }
 
-  start = middle_start(frames.size)
-  end = bottom_start(frames.size)
+  start = find_middle_start(frames.size)
+  end = find_bottom_start(frames.size)
   top = Set.of(frames[..start])
   bottom = Set.of(frames[end..])
 
@@ -87,7 +82,9 @@ fn has_opening_cycle(frames: [Fields]) -> Bool {
 
   repeated = find_longest_prefixes(frames)
   for turn in 1..frames.size {
-    if repeated[turn] >= turn and turn + repeated[turn] > bottom_start(frames.size) { return true }
+    if repeated[turn] >= turn and turn + repeated[turn] > find_bottom_start(frames.size) {
+      return true
+    }
   }
 
   false

@@ -26,6 +26,7 @@ import ./repeats {
   plain_fold,
 }
 import ./rules { is_match, meets }
+import ./thirds { bottom_start, middle_start }
 
 // The frames that remain, or else the whole chain, without their noise. Two of these frames are
 // equal exactly when the given ones agree (`same_fields_exactly_when_agreeing`).
@@ -250,12 +251,12 @@ spec fn local_mark(frame: Frame, rules: [Rule]) -> Mark? {
 // Whether each part of a chain has all of a cycle's frames, only those lie between the entry and
 // the bottom, and the bottom has no other boundary. They may come in any order.
 spec fn overflows(frames: [Judged], entry: [Judged], cycle: [Judged]) -> Bool {
-  third = frames.size / 3
-  end = frames.size - third
+  start = middle_start(frames.size)
+  end = bottom_start(frames.size)
   not cycle.is_empty()
-    and entry.is_prefix_of(frames[..third])
+    and entry.is_prefix_of(frames[..start])
     and (every frame in cycle {
-      frames[..third].has(frame) and frames[third..end].has(frame) and frames[end..].has(frame)
+      frames[..start].has(frame) and frames[start..end].has(frame) and frames[end..].has(frame)
     })
     and (every at in entry.size..end { cycle.has(frames[at]) })
     and every at in end..frames.size { frames[at].mark != :boundary or cycle.has(frames[at]) }

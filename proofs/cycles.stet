@@ -70,14 +70,14 @@ spec fn core_of(frames: [Judged], marks: [Marking?]) -> [Int] {
 
 // Where the copies of loop frames begin, if they're one run that ends at the bottom.
 spec fn loop_start(frames: [Judged]) -> Int {
-  frames.size - frames.size / 3 - loop_copies(fields_of(frames)).size
+  bottom_start(frames.size) - loop_copies(fields_of(frames)).size
 }
 
 // Whether the loop that's found is this cycle, only its frames lie between the entry and the
 // bottom, and the bottom has a boundary just if the cycle does.
 spec fn loops_on(frames: [Judged], entry: [Judged], cycle: [Judged]) -> Bool {
   start = loop_start(frames)
-  end = frames.size - frames.size / 3
+  end = bottom_start(frames.size)
   entry.size <= start < end
     and entry.is_prefix_of(frames)
     and loop_copies(fields_of(frames)) == range_list(start, end)
@@ -91,11 +91,11 @@ proof fn the_middle_is_the_loop(frames: [Judged], entry: [Judged], cycle: [Judge
   claim loops_on(frames, entry, cycle)
 
   fields = fields_of(frames)
-  third = frames.size / 3
-  end = frames.size - third
-  prove every at in third..end { is_in_top_and_bottom(fields, at) }
-  prove loop_copies(fields) == range_list(third, end)
-  prove has_same_letters(frames[third..end], cycle)
+  start = middle_start(frames.size)
+  end = bottom_start(frames.size)
+  prove every at in start..end { is_in_top_and_bottom(fields, at) }
+  prove loop_copies(fields) == range_list(start, end)
+  prove has_same_letters(frames[start..end], cycle)
 }
 
 proof fn two_turns_are_the_loop(frames: [Judged], cycle: [Judged]) {
@@ -103,9 +103,9 @@ proof fn two_turns_are_the_loop(frames: [Judged], cycle: [Judged]) {
   claim loops_on(frames, [], cycle)
 
   fields = fields_of(frames)
-  third = frames.size / 3
-  end = frames.size - third
-  middle = range_list(third, end)
+  start = middle_start(frames.size)
+  end = bottom_start(frames.size)
+  middle = range_list(start, end)
   copies = middle.filter(at => is_in_top_and_bottom(fields, at))
   prove every at in 0..frames.size { cycle.has(frames[at]) } by {
     only_its_frames(frames, cycle, at)
@@ -117,11 +117,11 @@ proof fn two_turns_are_the_loop(frames: [Judged], cycle: [Judged]) {
     prove has_same_letters(frames[..end], cycle)
   } else {
     prove copies == middle
-    prove is_in_top_and_bottom(fields, third)
+    prove is_in_top_and_bottom(fields, start)
 
     // The middle's first frame is in the top too, so each part is at least as long as a turn.
-    prove cycle.size <= third
-    a_turn_has_every_frame(frames, cycle, third)
+    prove cycle.size <= start
+    a_turn_has_every_frame(frames, cycle, start)
   }
 }
 
@@ -154,12 +154,12 @@ proof fn a_boundary_keeps_nothing(
 proof fn what_is_kept(frames: [Judged], marks: [Marking?], entry: [Judged], cycle: [Judged]) {
   require loops_on(frames, entry, cycle), are_marks_of(marks, frames), not has_boundary(cycle)
 
-  spec run = frames[entry.size..frames.size - frames.size / 3]
+  spec run = frames[entry.size..bottom_start(frames.size)]
   claim judged_at(frames, kept_positions(marks)) == staying(entry) + unignored(run)
   claim has_same_letters(judged_at(frames, core_of(frames, marks)), unignored(cycle))
 
   start = loop_start(frames)
-  end = frames.size - frames.size / 3
+  end = bottom_start(frames.size)
   prove every at in 0..entry.size { remains(marks, at) == stays(entry, at) }
   above = range_list(0, entry.size).filter(at => stays(entry, at))
   prove range_list(0, entry.size).filter(at => remains(marks, at)) == above
@@ -234,7 +234,7 @@ proof fn blamed_in_a_core(
 
   kept = kept_positions(marks)
   core = core_of(frames, marks)
-  run = frames[entry.size..frames.size - frames.size / 3]
+  run = frames[entry.size..bottom_start(frames.size)]
   what_is_kept(frames, marks, entry, cycle)
   the_owned_ones(frames, marks, core)
   the_owned_ones(frames, marks, kept)
@@ -337,9 +337,9 @@ proof fn reported_by_its_cycle(
   core = core_of(frames, marks)
   copies = loop_copies(fields_of(frames))
   listed = fields_at(chain, report.key_frames, noise_fields)
-  run = frames[entry.size..frames.size - frames.size / 3]
+  run = frames[entry.size..bottom_start(frames.size)]
   judged_fields_at(chain, report.key_frames, rules, noise_fields)
-  prove judged_at(frames, copies) == frames[loop_start(frames)..frames.size - frames.size / 3]
+  prove judged_at(frames, copies) == frames[loop_start(frames)..bottom_start(frames.size)]
   if has_boundary(cycle) {
     a_boundary_keeps_nothing(frames, marks, entry, cycle)
   } else {
