@@ -8,7 +8,7 @@ import ./prefixes { find_longest_prefixes }
 import ./thirds { bottom_start, find_bottom_start, find_middle_start, middle_start }
 
 // The copies of loop frames that count: those in the middle, and for an opening cycle those in the
-// top too, which is every frame above the bottom. It's empty if there's no loop.
+// top too. Such a cycle has every frame above the bottom. It's empty if there's no loop.
 pub spec fn loop_copies(frames: [List<Field>]) -> [Int] {
   middle = range_list(middle_start(frames.size), bottom_start(frames.size))
   copies = middle.filter(at => is_in_top_and_bottom(frames, at))
@@ -26,6 +26,7 @@ pub spec fn opens_with_a_cycle(frames: [List<Field>]) -> Bool {
   any turn in 1..frames.size { repeats_up_to(frames, turn, max(2 * turn, bottom + 1)) }
 }
 
+// Whether each frame before `end` is in the first turn, or agrees with the one a turn above it.
 pub spec fn repeats_up_to(frames: [List<Field>], turn: Int, end: Int) -> Bool {
   0 < turn <= end <= frames.size and every at in turn..end { frames[at] == frames[at - turn] }
 }
@@ -53,9 +54,27 @@ pub spec fn are_lowest_copies(listed: [Size], frames: [List<Field>], positions: 
     }
 }
 
+// There are two ways to have a loop. An opening cycle only counts if the frames of all three parts
+// leave a gap in the middle, since those may then be just a part of its turn.
 pub fn find_loop_copies(frames: [Fields]) -> List<Size> {
   claim result == loop_copies(frames)
   claim is_increasing(result) and every at in result { at < bottom_start(frames.size) }
+
+  middle_size = find_bottom_start(frames.size) - find_middle_start(frames.size)
+  in_all_parts = find_copies_in_all_parts(frames)
+  if in_all_parts.size < middle_size and find_opening_turn(frames) is some(turn) {
+    find_cycle_copies(frames, turn)
+  } else if 2 * in_all_parts.size > middle_size {
+    in_all_parts
+  } else {
+    []
+  }
+}
+
+// Returns the positions in the middle whose frames also have a copy in the top and in the bottom.
+fn find_copies_in_all_parts(frames: [Fields]) -> List<Size> {
+  spec middle = range_list(middle_start(frames.size), bottom_start(frames.size))
+  claim result == middle.filter(at => is_in_top_and_bottom(frames, at))
 
   start = find_middle_start(frames.size)
   end = find_bottom_start(frames.size)
@@ -69,25 +88,46 @@ pub fn find_loop_copies(frames: [Fields]) -> List<Size> {
     if top.has(frames[at]) and bottom.has(frames[at]) { copies.push(at) }
   }
 
-  if copies.size < end - start and has_opening_cycle(frames) {
-    return List<Size>.filled_by(end, at => Size(at))
-  }
-
-  if 2 * copies.size > end - start { copies } else { [] }
+  copies
 }
 
+// Returns how many frames are in a turn of the cycle that the chain opens with, if there is one.
 // Every length of turn is tried, since the shortest that reaches the bottom may not come twice.
-fn has_opening_cycle(frames: [Fields]) -> Bool {
-  claim result == opens_with_a_cycle(frames)
+fn find_opening_turn(frames: [Fields]) -> Size? {
+  claim (result is not none) == opens_with_a_cycle(frames)
+  claim if result is some(turn) { repeats_up_to(frames, turn, bottom_start(frames.size) + 1) }
 
-  repeated = find_longest_prefixes(frames)
+  prefixes = find_longest_prefixes(frames)
   for turn in 1..frames.size {
-    if repeated[turn] >= turn and turn + repeated[turn] > find_bottom_start(frames.size) {
-      return true
-    }
+    // With turns of this length, the chain goes round from its first frame to just before this one.
+    cycle_end = turn + prefixes[turn]
+    has_two_turns = cycle_end >= 2 * turn
+    reaches_bottom = cycle_end > find_bottom_start(frames.size)
+    if has_two_turns and reaches_bottom { return turn }
   }
 
-  false
+  none
+}
+
+// Returns the copies of an opening cycle's frames in the top and the middle. The cycle runs from
+// the first frame into the bottom with nothing else in it, so that's every position there.
+fn find_cycle_copies(frames: [Fields], turn: Size) -> List<Size> {
+  proved require repeats_up_to(frames, turn, bottom_start(frames.size) + 1)
+  claim result == range_list(0, bottom_start(frames.size))
+  claim every at in result { frames[..turn].has(frames[at]) } by {
+    a_cycle_has_only_its_first_turn(frames, turn, at)
+  }
+
+  List<Size>.filled_by(find_bottom_start(frames.size), at => Size(at))
+}
+
+proof fn a_cycle_has_only_its_first_turn(frames: [List<Field>], turn: Int, at: Int) {
+  require repeats_up_to(frames, turn, bottom_start(frames.size) + 1)
+  require 0 <= at < bottom_start(frames.size)
+  claim frames[..turn].has(frames[at])
+  decreases at
+
+  if at >= turn { a_cycle_has_only_its_first_turn(frames, turn, at - turn) }
 }
 
 pub fn lowest_copies(frames: [Fields], positions: [Size]) -> List<Size> {
