@@ -11,20 +11,21 @@ must not panic
 
 import codec
 
-import ./culprit {
-  find_kept, is_lowest_boundary, is_right_culprit, kept_positions, keyed_positions, is_loop_culprit,
-  lowest_boundary, owned_among, pick_among, pick_culprit, pick_loop_culprit, remaining_among,
-  remaining_frames, remains,
-}
+import ./culprit { is_right_culprit, owned_among, pick_among, pick_culprit }
 import ./fold { is_increasing }
 import ./grouping {
   digest_nearest, digest_set, fields_at, hash_of_text, key_text, nearest, set_text,
 }
 import ./identity { fields_in_key, key_fields }
+import ./loop_culprit { is_loop_culprit, pick_loop_culprit }
 import ./loops {
   are_lowest_copies, copies_among, find_loop_copies, find_copies_among, loop_copies, lowest_copies,
 }
 import ./marks { apply_rules, are_last_marks }
+import ./remaining {
+  find_kept, is_lowest_boundary, kept_positions, keyed_positions, lowest_boundary, remaining_among,
+  remaining_frames, remains,
+}
 import ./repeats { plain_fold }
 import ./rules
 import ./thirds { bottom_start }

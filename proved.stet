@@ -6,21 +6,20 @@ part proofs/cycles, proofs/depth, proofs/laws, proofs/local, proofs/noise, proof
 import codec
 
 import ./blame { Condition, Frame, Mark, Marking, Report, Rule, analyze, analyze_overflow }
-import ./culprit {
-  is_first, is_loop_culprit, kept_positions, keyed_positions, owned_among, remaining_positions,
-  remains,
-}
+import ./culprit { owned_among }
 import ./grouping {
   as_set, fields_at, hash_of_text, key_text, nearest, same_frames_same_text, set_text,
 }
 import ./identity {
   Field, a_frame_reads_back, agree, key_fields, same_fields_exactly_when_agreeing, written,
 }
+import ./loop_culprit { is_first, is_loop_culprit }
 import ./loops {
   are_lowest_copies, copies_among, is_in_top_and_bottom, loop_copies, opens_with_a_cycle,
   repeats_up_to,
 }
 import ./marks { are_last_marks, reaches }
+import ./remaining { kept_positions, keyed_positions, remaining_positions, remains }
 import ./repeats {
   differ_only_by_repeats, folds_alike_exactly_by_repeats, has_same_letters, no_repeat, one_repeat,
   plain_fold,

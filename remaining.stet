@@ -1,0 +1,88 @@
+// Decides which frames of a marked chain remain, and which of those an overflow keeps.
+
+import ./fold { is_increasing }
+import ./marks { Marking }
+import ./thirds { bottom_start, find_bottom_start }
+
+// Whether a frame is neither ignored, nor a boundary, nor above one.
+pub spec fn remains(marks: [Marking?], at: Int) -> Bool {
+  0 <= at < marks.size
+    and marks[at]?.mark != :ignored
+    and every below in at..marks.size { marks[below]?.mark != :boundary }
+}
+
+pub spec fn remaining_positions(marks: [Marking?]) -> [Int] {
+  range_list(0, marks.size).filter(at => remains(marks, at))
+}
+
+// The frames that a key is made from: those that remain, or else the whole chain.
+pub spec fn keyed_positions(marks: [Marking?]) -> [Int] {
+  remaining = remaining_positions(marks)
+  if remaining.is_empty() { range_list(0, marks.size) } else { remaining }
+}
+
+// Whether this is the lowest frame that's marked as a boundary, or none if no frame is.
+pub spec fn is_lowest_boundary(boundary: Size?, marks: [Marking?]) -> Bool {
+  lowest = boundary else return every marking in marks { marking?.mark != :boundary }
+  lowest < marks.size
+    and marks[lowest]?.mark == :boundary
+    and every below in lowest + 1..marks.size { marks[below]?.mark != :boundary }
+}
+
+pub fn lowest_boundary(marks: [Marking?]) -> Size? {
+  claim is_lowest_boundary(result, marks)
+
+  marks.find_last_where(marking => marking?.mark == :boundary)
+}
+
+fn first_below_boundary(marks: [Marking?]) -> Size {
+  if lowest_boundary(marks) is some(boundary) { boundary + 1 } else { 0 }
+}
+
+// Returns the positions of the frames that remain, in order.
+pub fn remaining_frames(marks: [Marking?]) -> List<Size> {
+  claim every at in result { remains(marks, at) }
+  claim every at in 0..marks.size {
+    if remains(marks, at) { result.has(at) }
+  }
+
+  claim every i in 0..result.size {
+    every j in 0..i { result[j] < result[i] }
+  }
+
+  claim result == remaining_positions(marks)
+
+  var remaining = List<Size>()
+  for at in first_below_boundary(marks)..marks.size {
+    if marks[at]?.mark != :ignored { remaining.push(at) }
+  }
+
+  remaining
+}
+
+// Returns those of these positions whose frames remain.
+pub fn remaining_among(marks: [Marking?], positions: [Size]) -> List<Size> {
+  proved require every at in positions { at < marks.size }
+  claim result == positions.filter(at => remains(marks, at))
+
+  first = first_below_boundary(marks)
+  positions.filter(at => at >= first and marks[at]?.mark != :ignored)
+}
+
+// The frames of an overflow that remain, and aren't in its bottom.
+pub spec fn kept_positions(marks: [Marking?]) -> [Int] {
+  claim every at in 0..bottom_start(marks.size) {
+    if remains(marks, at) { result.has(at) }
+  }
+
+  range_list(0, bottom_start(marks.size)).filter(at => remains(marks, at))
+}
+
+pub fn find_kept(marks: [Marking?]) -> List<Size> {
+  claim result == kept_positions(marks)
+  claim is_increasing(result) and every at in result { remains(marks, at) }
+
+  above_bottom = List<Size>.filled_by(find_bottom_start(marks.size), at => Size(at))
+  prove above_bottom == range_list(0, bottom_start(marks.size))
+  remaining_among(marks, above_bottom)
+}
