@@ -11,7 +11,7 @@ must not panic
 
 import codec
 
-import ./culprit { is_right_culprit, owned_among, pick_among, pick_culprit }
+import ./culprit { is_right_culprit, owned_among, pick_culprit }
 import ./fold { is_increasing }
 import ./grouping {
   digest_nearest, digest_set, fields_at, hash_of_text, key_text, nearest, set_text,
@@ -105,7 +105,7 @@ pub fn analyze(
     key: if is_fallback { "fallback-{hashed.hex}" } else { hashed.hex },
     is_fallback,
     key_frames: hashed.frames,
-    culprit: pick_culprit(marks),
+    culprit: pick_culprit(marks, remaining),
     boundary: lowest_boundary(marks),
     marks,
   }
@@ -220,7 +220,7 @@ pub fn analyze_overflow(
     key = "loop-{digest_set(chain, key_frames, noise_fields)}"
     Report { key, is_fallback: false, key_frames, culprit, boundary, marks }
   } else if not kept.is_empty() {
-    culprit = pick_among(marks, kept)
+    culprit = pick_culprit(marks, kept)
     hashed = digest_nearest(chain, kept, noise_fields, key_depth)
     Report {
       key: hashed.hex,

@@ -1,7 +1,7 @@
 // Picks the frame to blame in an ordinary report. loop_culprit.stet does that for a loop's core.
 
 import ./marks { Marking }
-import ./remaining { remaining_frames, remains }
+import ./remaining { remaining_positions, remains }
 
 // Whether this is the lowest owned frame that remains, or else the lowest frame that remains, or
 // else none.
@@ -22,16 +22,11 @@ pub spec fn owned_among(marks: [Marking?], positions: [Int]) -> [Int] {
   positions.filter(at => 0 <= at < marks.size and marks[at]?.mark == :owned)
 }
 
-pub fn pick_culprit(marks: [Marking?]) -> Size? {
-  claim is_right_culprit(result, marks)
-
-  pick_among(marks, remaining_frames(marks))
-}
-
 // Returns the last of these positions whose frame is owned, or else the last of them.
-pub fn pick_among(marks: [Marking?], positions: [Size]) -> Size? {
+pub fn pick_culprit(marks: [Marking?], positions: [Size]) -> Size? {
   proved require every at in positions { at < marks.size }
   claim result == (owned_among(marks, positions).last() else positions.last())
+  claim if positions == remaining_positions(marks) { is_right_culprit(result, marks) }
 
   positions.last_where(at => marks[at]?.mark == :owned) else positions.last()
 }

@@ -21,6 +21,15 @@ pub spec fn keyed_positions(marks: [Marking?]) -> [Int] {
   if remaining.is_empty() { range_list(0, marks.size) } else { remaining }
 }
 
+// The frames of an overflow that remain, and aren't in its bottom.
+pub spec fn kept_positions(marks: [Marking?]) -> [Int] {
+  claim every at in 0..bottom_start(marks.size) {
+    if remains(marks, at) { result.has(at) }
+  }
+
+  range_list(0, bottom_start(marks.size)).filter(at => remains(marks, at))
+}
+
 // Whether this is the lowest frame that's marked as a boundary, or none if no frame is.
 pub spec fn is_lowest_boundary(boundary: Size?, marks: [Marking?]) -> Bool {
   lowest = boundary else return every marking in marks { marking?.mark != :boundary }
@@ -35,54 +44,31 @@ pub fn lowest_boundary(marks: [Marking?]) -> Size? {
   marks.find_last_where(marking => marking?.mark == :boundary)
 }
 
-fn first_below_boundary(marks: [Marking?]) -> Size {
-  if lowest_boundary(marks) is some(boundary) { boundary + 1 } else { 0 }
-}
-
-// Returns the positions of the frames that remain, in order.
-pub fn remaining_frames(marks: [Marking?]) -> List<Size> {
-  claim every at in result { remains(marks, at) }
-  claim every at in 0..marks.size {
-    if remains(marks, at) { result.has(at) }
-  }
-
-  claim every i in 0..result.size {
-    every j in 0..i { result[j] < result[i] }
-  }
-
-  claim result == remaining_positions(marks)
-
-  var remaining = List<Size>()
-  for at in first_below_boundary(marks)..marks.size {
-    if marks[at]?.mark != :ignored { remaining.push(at) }
-  }
-
-  remaining
-}
-
-// Returns those of these positions whose frames remain.
+// Returns those of these positions whose frames remain. No other code decides that.
 pub fn remaining_among(marks: [Marking?], positions: [Size]) -> List<Size> {
   proved require every at in positions { at < marks.size }
   claim result == positions.filter(at => remains(marks, at))
 
-  first = first_below_boundary(marks)
+  first = if lowest_boundary(marks) is some(boundary) { boundary + 1 } else { 0 }
   positions.filter(at => at >= first and marks[at]?.mark != :ignored)
 }
 
-// The frames of an overflow that remain, and aren't in its bottom.
-pub spec fn kept_positions(marks: [Marking?]) -> [Int] {
-  claim every at in 0..bottom_start(marks.size) {
-    if remains(marks, at) { result.has(at) }
-  }
+pub fn remaining_frames(marks: [Marking?]) -> List<Size> {
+  claim result == remaining_positions(marks)
 
-  range_list(0, bottom_start(marks.size)).filter(at => remains(marks, at))
+  find_remaining_above(marks, marks.size)
 }
 
 pub fn find_kept(marks: [Marking?]) -> List<Size> {
   claim result == kept_positions(marks)
   claim is_increasing(result) and every at in result { remains(marks, at) }
 
-  above_bottom = List<Size>.filled_by(find_bottom_start(marks.size), at => Size(at))
-  prove above_bottom == range_list(0, bottom_start(marks.size))
-  remaining_among(marks, above_bottom)
+  find_remaining_above(marks, find_bottom_start(marks.size))
+}
+
+fn find_remaining_above(marks: [Marking?], end: Size) -> List<Size> {
+  proved require end <= marks.size
+  claim result == range_list(0, end).filter(at => remains(marks, at))
+
+  remaining_among(marks, List<Size>.filled_by(end, at => Size(at)))
 }
