@@ -16,15 +16,16 @@ import ./fold { is_increasing }
 import ./grouping {
   digest_nearest, digest_set, fields_at, hash_of_text, key_text, nearest, set_text,
 }
-import ./identity { fields_in_key, key_fields }
+import ./identity { find_key_fields, key_fields }
 import ./loop_culprit { is_loop_culprit, pick_loop_culprit }
 import ./loops {
-  are_lowest_copies, copies_among, find_loop_copies, find_copies_among, loop_copies, lowest_copies,
+  are_lowest_copies, copies_among, find_loop_copies, find_copies_among, loop_copies,
+  find_lowest_copies,
 }
 import ./marks { apply_rules, are_last_marks }
 import ./remaining {
-  find_kept, is_lowest_boundary, kept_positions, keyed_positions, lowest_boundary, remaining_among,
-  remaining_frames, remains,
+  find_kept_positions, is_lowest_boundary, kept_positions, keyed_positions, find_lowest_boundary,
+  find_remaining_among, find_remaining_positions, remains,
 }
 import ./repeats { plain_fold }
 import ./rules
@@ -94,7 +95,7 @@ pub fn analyze(
   claim fields_at(chain, result.key_frames, noise_fields) == plain_fold(keyed_frames)
 
   marks = apply_rules(chain, rules)
-  remaining = remaining_frames(marks)
+  remaining = find_remaining_positions(marks)
   is_fallback = remaining.is_empty()
   keyed = if is_fallback { List<Size>.filled_by(chain.size, at => Size(at)) } else { remaining }
   hashed = digest_nearest(chain, keyed, noise_fields, if is_fallback { 0 } else { key_depth })
@@ -106,7 +107,7 @@ pub fn analyze(
     is_fallback,
     key_frames: hashed.frames,
     culprit: pick_culprit(marks, remaining),
-    boundary: lowest_boundary(marks),
+    boundary: find_lowest_boundary(marks),
     marks,
   }
 }
@@ -196,17 +197,17 @@ pub fn analyze_overflow(
       and found.key == "fallback-loop-" + hex_of_set
   }
 
-  frames = chain.map(frame => fields_in_key(frame, noise_fields))
+  frames = chain.map(frame => find_key_fields(frame, noise_fields))
   copies = find_loop_copies(frames)
-  loop_frames = lowest_copies(frames, copies)
+  loop_frames = find_lowest_copies(frames, copies)
   if copies.is_empty() {
     return Overflow { loop_frames, report: analyze(chain, rules, noise_fields, key_depth) }
   }
 
   marks = apply_rules(chain, rules)
-  boundary = lowest_boundary(marks)
-  kept = find_kept(marks)
-  core = remaining_among(marks, copies)
+  boundary = find_lowest_boundary(marks)
+  kept = find_kept_positions(marks)
+  core = find_remaining_among(marks, copies)
   prove frames == fields
   prove copies == in_loop
   prove core == in_loop.filter(at => remains(marks, at))
@@ -216,7 +217,7 @@ pub fn analyze_overflow(
   prove if not core.is_empty() { kept.has(core[0]) }
 
   report = if pick_loop_culprit(frames, marks, kept, core) is some(culprit) {
-    key_frames = lowest_copies(frames, find_copies_among(frames, kept, core + [culprit]))
+    key_frames = find_lowest_copies(frames, find_copies_among(frames, kept, core + [culprit]))
     key = "loop-{digest_set(chain, key_frames, noise_fields)}"
     Report { key, is_fallback: false, key_frames, culprit, boundary, marks }
   } else if not kept.is_empty() {

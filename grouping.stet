@@ -6,7 +6,7 @@ import sha256 { Sha256, sha256_of }
 
 import ./fold { fold, is_increasing }
 import ./identity {
-  Field, a_frame_reads_back, fields_in_key, identity, key_fields, write_fields, written,
+  Field, a_frame_reads_back, find_key_fields, write_frame, key_fields, write_fields, written,
 }
 import ./repeats {
   direction_changes_nothing, fold_a_stretch, folding_shortens, has_same_letters, plain_fold,
@@ -88,7 +88,7 @@ pub fn digest(chain: [Frame], positions: [Size], noise_fields: [Text]) -> Digest
 
   // Folding from the bottom up keeps the copies that are nearest the error.
   upward = positions.reversed()
-  identities = upward.map(at => identity(chain[at], noise_fields))
+  identities = upward.map(at => write_frame(chain[at], noise_fields))
   kept = fold(identities)
   proof same_frames_are_kept(given, identities, kept)
 
@@ -147,8 +147,8 @@ fn have_same_fields(chain: [Frame], a: [Size], b: [Size], noise_fields: [Text]) 
   proved require (every at in a { at < chain.size }) and every at in b { at < chain.size }
   claim result == (fields_at(chain, a, noise_fields) == fields_at(chain, b, noise_fields))
 
-  a.map(at => fields_in_key(chain[at], noise_fields))
-    == b.map(at => fields_in_key(chain[at], noise_fields))
+  a.map(at => find_key_fields(chain[at], noise_fields))
+    == b.map(at => find_key_fields(chain[at], noise_fields))
 }
 
 // Hashes the set of the frames at these positions, and returns that in hex.
@@ -157,7 +157,7 @@ pub fn digest_set(chain: [Frame], positions: [Size], noise_fields: [Text]) -> Te
   spec given = fields_at(chain, positions, noise_fields)
   claim result == codec.hex_of(hash_of_text(set_text(given)))
 
-  var frames = positions.map(at => fields_in_key(chain[at], noise_fields))
+  var frames = positions.map(at => find_key_fields(chain[at], noise_fields))
   prove frames == given
   frames.sort()
   prove every j in 0..frames.size {

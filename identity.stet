@@ -57,7 +57,7 @@ spec fn sized(text: [u8]) -> [u8] { signed_decimal(text.size) + ":" + text }
 // which of two frames comes first.
 pub type Fields = List<(Str, Str)>
 
-pub fn fields_in_key(frame: Frame, noise_fields: [Text]) -> Fields {
+pub fn find_key_fields(frame: Frame, noise_fields: [Text]) -> Fields {
   claim result == key_fields(frame, noise_fields)
 
   // Without its noise, a frame that has nothing else would look like every other such frame.
@@ -84,10 +84,10 @@ pub fn fields_in_key(frame: Frame, noise_fields: [Text]) -> Fields {
   fields
 }
 
-pub fn identity(frame: Frame, noise_fields: [Text]) -> Text {
+pub fn write_frame(frame: Frame, noise_fields: [Text]) -> Text {
   claim result == written(key_fields(frame, noise_fields))
 
-  write_fields(fields_in_key(frame, noise_fields))
+  write_fields(find_key_fields(frame, noise_fields))
 }
 
 // Each name and value follows its size, so no text in a field can pass for the end of a field or a

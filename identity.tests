@@ -1,4 +1,4 @@
-fn text_of(fields: List<Field>) -> Text { identity(Map.of_pairs(fields), ["line", "address"]) }
+fn text_of(fields: List<Field>) -> Text { write_frame(Map.of_pairs(fields), ["line", "address"]) }
 
 // Stored keys depend on each of these details.
 test text_of {
@@ -14,7 +14,7 @@ test text_of {
 fn comes_first(a: List<Field>, b: List<Field>) -> Bool {
   first = Map.of_pairs(a)
   second = Map.of_pairs(b)
-  fields_in_key(first, ["line"]) < fields_in_key(second, ["line"])
+  find_key_fields(first, ["line"]) < find_key_fields(second, ["line"])
 }
 
 // A loop's culprit depends on this order, and so does its stored key.

@@ -33,8 +33,8 @@ pub fn pick_loop_culprit(frames: [Fields], marks: [Marking?], kept: [Size], core
     is_loop_culprit(blamed, frames, marks, kept, core) and (kept.has(blamed) or core.has(blamed))
   }
 
-  first_in_core = try first_frame(frames, core)
-  first_frame(frames, core.filter(at => marks[at]?.mark == :owned))
+  first_in_core = try find_first(frames, core)
+  find_first(frames, core.filter(at => marks[at]?.mark == :owned))
     else kept.last_where(at => marks[at]?.mark == :owned)
     else first_in_core
 }
@@ -49,7 +49,7 @@ pub spec fn is_first(first: Int, frames: [List<Field>], positions: [Int]) -> Boo
   }
 }
 
-fn first_frame(frames: [Fields], positions: [Size]) -> Size? {
+fn find_first(frames: [Fields], positions: [Size]) -> Size? {
   proved require is_increasing(positions) and every at in positions { at < frames.size }
   claim if result is some(first) {
     is_first(first, frames, positions)

@@ -130,7 +130,7 @@ proof fn a_cycle_has_only_its_first_turn(frames: [List<Field>], turn: Int, at: I
   if at >= turn { a_cycle_has_only_its_first_turn(frames, turn, at - turn) }
 }
 
-pub fn lowest_copies(frames: [Fields], positions: [Size]) -> List<Size> {
+pub fn find_lowest_copies(frames: [Fields], positions: [Size]) -> List<Size> {
   proved require is_increasing(positions) and every at in positions { at < frames.size }
   claim are_lowest_copies(result, frames, positions)
   claim every at in result { at < frames.size }

@@ -1,10 +1,10 @@
 import ./helpers { calls }
-import ./identity { fields_in_key }
+import ./identity { find_key_fields }
 
 fn loop_in(functions: Str) -> List<Size> {
   chain = calls(functions)
-  frames = chain.map(frame => fields_in_key(frame, []))
-  lowest_copies(frames, find_loop_copies(frames))
+  frames = chain.map(frame => find_key_fields(frame, []))
+  find_lowest_copies(frames, find_loop_copies(frames))
 }
 
 test loop_in {

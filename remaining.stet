@@ -38,28 +38,28 @@ pub spec fn is_lowest_boundary(boundary: Size?, marks: [Marking?]) -> Bool {
     and every below in lowest + 1..marks.size { marks[below]?.mark != :boundary }
 }
 
-pub fn lowest_boundary(marks: [Marking?]) -> Size? {
+pub fn find_lowest_boundary(marks: [Marking?]) -> Size? {
   claim is_lowest_boundary(result, marks)
 
   marks.find_last_where(marking => marking?.mark == :boundary)
 }
 
 // Returns those of these positions whose frames remain. No other code decides that.
-pub fn remaining_among(marks: [Marking?], positions: [Size]) -> List<Size> {
+pub fn find_remaining_among(marks: [Marking?], positions: [Size]) -> List<Size> {
   proved require every at in positions { at < marks.size }
   claim result == positions.filter(at => remains(marks, at))
 
-  first = if lowest_boundary(marks) is some(boundary) { boundary + 1 } else { 0 }
+  first = if find_lowest_boundary(marks) is some(boundary) { boundary + 1 } else { 0 }
   positions.filter(at => at >= first and marks[at]?.mark != :ignored)
 }
 
-pub fn remaining_frames(marks: [Marking?]) -> List<Size> {
+pub fn find_remaining_positions(marks: [Marking?]) -> List<Size> {
   claim result == remaining_positions(marks)
 
   find_remaining_above(marks, marks.size)
 }
 
-pub fn find_kept(marks: [Marking?]) -> List<Size> {
+pub fn find_kept_positions(marks: [Marking?]) -> List<Size> {
   claim result == kept_positions(marks)
   claim is_increasing(result) and every at in result { remains(marks, at) }
 
@@ -70,5 +70,5 @@ fn find_remaining_above(marks: [Marking?], end: Size) -> List<Size> {
   proved require end <= marks.size
   claim result == range_list(0, end).filter(at => remains(marks, at))
 
-  remaining_among(marks, List<Size>.filled_by(end, at => Size(at)))
+  find_remaining_among(marks, List<Size>.filled_by(end, at => Size(at)))
 }
