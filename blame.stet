@@ -13,9 +13,7 @@ import codec
 
 import ./culprit { is_right_culprit, owned_among, pick_culprit }
 import ./fold { is_increasing }
-import ./grouping {
-  digest_nearest, digest_set, fields_at, hash_of_text, key_text, nearest, set_text,
-}
+import ./grouping { digest, digest_set, fields_at, hash_of_text, key_text, nearest, set_text }
 import ./identity { find_key_fields, key_fields }
 import ./loop_culprit { is_loop_culprit, pick_loop_culprit }
 import ./loops {
@@ -98,7 +96,7 @@ pub fn analyze(
   remaining = find_remaining_positions(marks)
   is_fallback = remaining.is_empty()
   keyed = if is_fallback { List<Size>.filled_by(chain.size, at => Size(at)) } else { remaining }
-  hashed = digest_nearest(chain, keyed, noise_fields, if is_fallback { 0 } else { key_depth })
+  hashed = digest(chain, keyed, noise_fields, if is_fallback { 0 } else { key_depth })
 
   // A hash can't pass for a fallback key, since "l" isn't a hex digit.
   prove hashed.hex[2] != 'l'
@@ -218,11 +216,11 @@ pub fn analyze_overflow(
 
   report = if pick_loop_culprit(frames, marks, kept, core) is some(culprit) {
     key_frames = find_lowest_copies(frames, find_copies_among(frames, kept, core + [culprit]))
-    key = "loop-{digest_set(chain, key_frames, noise_fields)}"
+    key = "loop-{digest_set(frames, key_frames)}"
     Report { key, is_fallback: false, key_frames, culprit, boundary, marks }
   } else if not kept.is_empty() {
     culprit = pick_culprit(marks, kept)
-    hashed = digest_nearest(chain, kept, noise_fields, key_depth)
+    hashed = digest(chain, kept, noise_fields, key_depth)
     Report {
       key: hashed.hex,
       is_fallback: false,
@@ -232,7 +230,7 @@ pub fn analyze_overflow(
       marks,
     }
   } else {
-    key = "fallback-loop-{digest_set(chain, loop_frames, noise_fields)}"
+    key = "fallback-loop-{digest_set(frames, loop_frames)}"
     Report { key, is_fallback: true, key_frames: loop_frames, culprit: none, boundary, marks }
   }
 

@@ -6,7 +6,7 @@ import sha256 { Sha256, sha256_of }
 
 import ./fold { fold, is_increasing }
 import ./identity {
-  Field, a_frame_reads_back, find_key_fields, write_frame, key_fields, write_fields, written,
+  Field, Fields, a_frame_reads_back, write_frame, key_fields, write_fields, written,
 }
 import ./repeats {
   direction_changes_nothing, fold_a_stretch, folding_shortens, has_same_letters, plain_fold,
@@ -75,51 +75,9 @@ pub spec fn hash_of_text(text: [u8]) -> [u8] {
   Sha256.new().digest_after(text)
 }
 
-// Hashes the frames at these positions, with their repeats folded.
-pub fn digest(chain: [Frame], positions: [Size], noise_fields: [Text]) -> Digest {
-  proved require every at in positions { at < chain.size }
-  proved require is_increasing(positions)
-  spec given = fields_at(chain, positions, noise_fields)
-  claim every at in result.frames { positions.has(at) }
-  claim is_increasing(result.frames)
-  claim fields_at(chain, result.frames, noise_fields) == plain_fold(given)
-  claim result.hex == codec.hex_of(hash_of_text(key_text(given)))
-  claim result.hex.size == 64 and every digit in result.hex.bytes { digit is '0'..='9' | 'a'..='f' }
-
-  // Folding from the bottom up keeps the copies that are nearest the error.
-  upward = positions.reversed()
-  identities = upward.map(at => write_frame(chain[at], noise_fields))
-  kept = fold(identities)
-  proof same_frames_are_kept(given, identities, kept)
-
-  var hash = Sha256.new(), frames = List<Size>()
-  for left, at in reverse kept {
-    invariant frames == kept[left..].reversed().map(done => upward[done])
-    invariant hash.digest_after(
-      plain_fold(given)[frames.size..].flat_map(fields => written(fields))
-    ) == hash_of_text(key_text(given))
-
-    spec was = hash
-    hash.add(identities[at])
-    frames.push(upward[at])
-    proof hash.digest_after_add(
-      was,
-      identities[at],
-      plain_fold(given)[frames.size..].flat_map(fields => written(fields)),
-    )
-  }
-
-  proof codec.hex_digits_match_bytes(hash_of_text(key_text(given)))
-  Digest { hex: codec.hex(hash.digest()), frames }
-}
-
-// Like `digest`, but hashes only the last `depth` frames that folding leaves, unless `depth` is 0.
-pub fn digest_nearest(
-  chain: [Frame],
-  positions: [Size],
-  noise_fields: [Text],
-  depth: Size,
-) -> Digest {
+// Chooses the key frames from those at these positions, and hashes them. They're the last `depth`
+// frames that folding leaves, or all of those if `depth` is 0.
+pub fn digest(chain: [Frame], positions: [Size], noise_fields: [Text], depth: Size = 0) -> Digest {
   proved require every at in positions { at < chain.size }
   proved require is_increasing(positions)
   spec given = fields_at(chain, positions, noise_fields)
@@ -130,62 +88,96 @@ pub fn digest_nearest(
   claim result.hex == codec.hex_of(hash_of_text(key_text(wanted)))
   claim result.hex.size == 64 and every digit in result.hex.bytes { digit is '0'..='9' | 'a'..='f' }
 
-  proof the_nearest_are_folded(given, depth)
-  whole = digest(chain, positions, noise_fields)
-  if depth == 0 or positions.size <= depth { return whole }
+  // Folding from the error up leaves the copies that are nearest to it.
+  upward = positions.reversed()
+  texts = upward.map(at => write_frame(chain[at], noise_fields))
+  var chosen = fold(texts)
+  spec folded = chosen
+  if 0 < depth < texts.size { chosen = choose_nearest(texts, chosen, depth) }
+  proof the_nearest_are_chosen(given, texts, folded, chosen, depth)
 
-  // If the last positions fold to the same frames, they're the ones to list, since folding the
-  // whole chain may keep higher copies.
-  last_folded = whole.frames.last_items(depth)
-  prove fields_at(chain, last_folded, noise_fields) == wanted
-  lowest = digest(chain, positions.last_items(depth), noise_fields)
-  if have_same_fields(chain, lowest.frames, last_folded, noise_fields) { return lowest }
-  digest(chain, last_folded, noise_fields)
+  chosen.reverse()
+  Digest { hex: hash_texts(chosen.map(at => texts[at][..])), frames: chosen.map(at => upward[at]) }
 }
 
-fn have_same_fields(chain: [Frame], a: [Size], b: [Size], noise_fields: [Text]) -> Bool {
-  proved require (every at in a { at < chain.size }) and every at in b { at < chain.size }
-  claim result == (fields_at(chain, a, noise_fields) == fields_at(chain, b, noise_fields))
+// Chooses which copies of the first `depth` folded texts to list. The texts run from the error up.
+fn choose_nearest(texts: [Text], folded: [Size], depth: Size) -> List<Size> {
+  proved require is_increasing(folded) and every at in folded { at < texts.size }
+  claim is_increasing(result) and every at in result { at < texts.size }
+  claim result.map(at => texts[at]) == folded.first_items(depth).map(at => texts[at])
 
-  a.map(at => find_key_fields(chain[at], noise_fields))
-    == b.map(at => find_key_fields(chain[at], noise_fields))
+  // Folding the whole chain may leave higher copies than it has to. So if the nearest texts alone
+  // fold to the same ones, those are the copies to list.
+  of_whole = folded.first_items(depth)
+  alone = fold(texts.first_items(depth))
+  is_same = alone.map(at => texts[at][..]) == of_whole.map(at => texts[at][..])
+  if is_same { alone } else { of_whole }
 }
 
 // Hashes the set of the frames at these positions, and returns that in hex.
-pub fn digest_set(chain: [Frame], positions: [Size], noise_fields: [Text]) -> Text {
-  proved require every at in positions { at < chain.size }
-  spec given = fields_at(chain, positions, noise_fields)
+pub fn digest_set(frames: [Fields], positions: [Size]) -> Text {
+  proved require every at in positions { at < frames.size }
+  spec given = positions.map(at => frames[at])
   claim result == codec.hex_of(hash_of_text(set_text(given)))
 
-  var frames = positions.map(at => find_key_fields(chain[at], noise_fields))
-  prove frames == given
-  frames.sort()
-  prove every j in 0..frames.size {
-    every i in 0..j { not (frames[j] < frames[i]) }
-  }
+  var members = positions.map(at => frames[at][..])
+  members.sort()
+  members.dedup()
+  proof same_members_sorted(members, as_set(given), (a, b) => a < b)
 
-  frames.dedup()
-  prove every j in 0..frames.size {
-    every i in 0..j { not (frames[j] < frames[i]) }
-  }
+  texts = members.map(fields => write_fields(fields))
+  hash_texts(texts.map(text => text[..]))
+}
 
-  proof same_members_sorted(frames, as_set(given), (a, b) => a < b)
+// Hashes these texts one after another, and returns that in hex.
+fn hash_texts(texts: [Str]) -> Text {
+  spec hash_of_all = hash_of_text(texts.flat_map(text => text.bytes))
+  claim result == codec.hex_of(hash_of_all)
+  claim result.size == 64 and every digit in result.bytes { digit is '0'..='9' | 'a'..='f' }
 
   var hash = Sha256.new()
-  for at, fields in frames {
-    invariant hash.digest_after(frames[at..].flat_map(rest => written(rest)))
-      == hash_of_text(set_text(given))
+  for at, text in texts {
+    invariant hash.digest_after(texts[at..].flat_map(rest => rest.bytes)) == hash_of_all
 
     spec was = hash
-    hash.add(write_fields(fields))
-    proof hash.digest_after_add(
-      was,
-      written(fields),
-      frames[at + 1..].flat_map(rest => written(rest)),
-    )
+    hash.add(text)
+    proof hash.digest_after_add(was, text, texts[at + 1..].flat_map(rest => rest.bytes))
   }
 
+  proof codec.hex_digits_match_bytes(hash_of_all)
   codec.hex(hash.digest())
+}
+
+// What's chosen from the frames' texts, from the error up, is what a plain folding leaves of the
+// nearest frames.
+proof fn the_nearest_are_chosen(
+  frames: [List<Field>],
+  texts: [Text],
+  folded: [Size],
+  chosen: [Size],
+  depth: Size,
+) {
+  spec upward = frames.reversed()
+  spec wanted = if 0 < depth < texts.size { folded.first_items(depth) } else { folded }
+
+  require texts.size == frames.size, every at, text in texts { text == written(upward[at]) }
+  require (every at in folded { at < texts.size }), every at in chosen { at < texts.size }
+  require folded.map(at => texts[at]) == plain_fold(texts)
+  require chosen.map(at => texts[at]) == wanted.map(at => texts[at])
+
+  claim chosen.map(at => upward[at]).reversed() == plain_fold(nearest(frames, depth))
+
+  prove every i in 0..texts.size {
+    every j in 0..texts.size {
+      if texts[i] == texts[j] { upward[i] == upward[j] }
+    }
+  } by {
+    a_frame_reads_back(upward[i], [], upward[j], [])
+  }
+
+  renaming_changes_nothing(upward, texts, folded)
+  direction_changes_nothing(frames)
+  the_nearest_are_folded(frames, depth)
 }
 
 // Folding the nearest frames again leaves them as they are, and short chains lose none.
@@ -197,28 +189,6 @@ proof fn the_nearest_are_folded(frames: [List<Field>], depth: Size) {
   fold_a_stretch([], frames, [])
   folding_shortens(frames)
   stretch_is_folded(folded, max(folded.size - depth, 0), folded.size)
-}
-
-// Folding the frames' texts from the bottom up keeps the frames that a plain folding does.
-proof fn same_frames_are_kept(frames: [List<Field>], texts: [Text], kept: [Size]) {
-  spec upward = frames.reversed()
-
-  require texts.size == frames.size, every at, text in texts { text == written(upward[at]) }
-  require every at in kept { at < texts.size }
-  require kept.map(at => texts[at]) == plain_fold(texts)
-
-  claim kept.map(at => upward[at]).reversed() == plain_fold(frames)
-
-  prove every i in 0..texts.size {
-    every j in 0..texts.size {
-      if texts[i] == texts[j] { upward[i] == upward[j] }
-    }
-  } by {
-    a_frame_reads_back(upward[i], [], upward[j], [])
-  }
-
-  renaming_changes_nothing(upward, texts, kept)
-  direction_changes_nothing(frames)
 }
 
 // A set's text doesn't depend on the order or the number of its frames.

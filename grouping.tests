@@ -1,4 +1,5 @@
 import ./helpers { calls }
+import ./identity { find_key_fields }
 
 fn frame(fields: [(Text, Text)]) -> Frame { Map.of_pairs(fields) }
 
@@ -57,7 +58,8 @@ test "the copies nearest the error are the ones that are kept" {
 
 fn hash_of_set(functions: Str) -> Text {
   chain = calls(functions)
-  digest_set(chain, List<Size>.filled_by(chain.size, at => Size(at)), [])
+  frames = chain.map(frame => find_key_fields(frame, []))
+  digest_set(frames, List<Size>.filled_by(chain.size, at => Size(at)))
 }
 
 // This is what `printf '8:function2:ab;8:function1:b;' | sha256sum` prints.
