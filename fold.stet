@@ -20,7 +20,7 @@ import ./repeats {
   joined, new_letter_stays, plain_fold, renaming_changes_nothing, stretch_is_folded, tail_start,
 }
 
-// Returns the positions of the items that are kept, in order. That includes the first copy of each
+// Returns the positions of the items that are left, in order. That includes the first copy of each
 // item. An item that comes back costs a few passes back to its previous copy, so each different
 // item costs a few passes over the list in all.
 pub fn fold<Item: Key + Copy>(items: [Item]) -> List<Size> {

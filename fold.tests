@@ -66,10 +66,10 @@ test "it agrees with the plain definition on every word of seven letters from fo
   }
 }
 
-test "what's kept is in order, and has the first copy of each item" (word: List<Letter>) {
-  kept = fold(word)
-  for at in 1..kept.size { expect kept[at - 1] < kept[at] }
-  for letter in word { expect word.find(letter) is some(first) and kept.has(first) }
+test "what's left is in order, and has the first copy of each item" (word: List<Letter>) {
+  left = fold(word)
+  for at in 1..left.size { expect left[at - 1] < left[at] }
+  for letter in word { expect word.find(letter) is some(first) and left.has(first) }
 }
 
 // Adds each letter to each folded word, until no new ones turn up.

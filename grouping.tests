@@ -52,7 +52,7 @@ test "a frame with nothing but noise is told apart by that" {
     != hash_of([frame([("address", "2")])], ["address"])
 }
 
-test "the copies nearest the error are the ones that are kept" {
+test "the copies nearest the error are the ones that are listed" {
   expect digest(calls("main a b x a b end"), [0, 1, 2, 4, 5, 6], []).frames == [0, 4, 5, 6]
 }
 

@@ -1,5 +1,11 @@
 // Says when two frames agree, and writes a frame as the text that's hashed. Users store keys, so a
 // change to that text would split every group that they have.
+//
+// What identifies a frame comes in two shapes, and two frames agree just when either is equal.
+// - `Fields` is for finding a loop and putting frames in order, since it copies no text, and its
+//   order is the one that "first" means.
+// - The text from `write_frame` is for hashing, and for folding the frames that are then hashed.
+//   Never sort by it, since it starts with a size, and so puts "b" before "ab".
 
 part proofs/identity
 
@@ -84,6 +90,7 @@ pub fn find_key_fields(frame: Frame, noise_fields: [Text]) -> Fields {
   fields
 }
 
+// Returns the text that's hashed for a frame.
 pub fn write_frame(frame: Frame, noise_fields: [Text]) -> Text {
   claim result == written(key_fields(frame, noise_fields))
 

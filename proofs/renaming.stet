@@ -39,23 +39,23 @@ proof fn steps_translated<Letter: Exact, Other: Exact>(
 pub proof fn renaming_changes_nothing<Letter: Exact, Name: Exact>(
   word: [Letter],
   names: [Name],
-  kept: [Size],
+  left: [Size],
 ) {
   require names.size == word.size
   require every i in 0..word.size {
     every j in 0..word.size { (word[i] == word[j]) == (names[i] == names[j]) }
   }
 
-  require every at in kept { at < word.size }
-  require kept.map(at => names[at]) == plain_fold(names)
-  claim kept.map(at => word[at]) == plain_fold(word)
+  require every at in left { at < word.size }
+  require left.map(at => names[at]) == plain_fold(names)
+  claim left.map(at => word[at]) == plain_fold(word)
 
   if word.is_empty() { return }
-  kept_letters = kept.map(at => word[at])
+  letters_left = left.map(at => word[at])
   folding_only_changes_repeats(names)
   first = word[0]
   translated(names, plain_fold(names), name => counterpart(name, names, word) else first)
-  folding_is_shortest(word, kept_letters)
+  folding_is_shortest(word, letters_left)
 
   // A shorter folding of the word would give a shorter one of the names.
   folding_only_changes_repeats(word)

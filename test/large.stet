@@ -37,7 +37,7 @@ fn main() {
   }
 
   different = analyze(List.filled_by(million, at => at))
-  check("different frames are all kept", different.key_frames.size == million + 1)
+  check("different frames are all in the key", different.key_frames.size == million + 1)
 
   nearest = analyze(List.filled_by(million, at => at), key_depth: million)
   check("a key depth leaves out only `main`", nearest.key_frames == different.key_frames[1..])
