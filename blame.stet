@@ -14,7 +14,7 @@ import codec
 import ./culprit { is_right_culprit, owned_among, pick_culprit }
 import ./fold { is_increasing }
 import ./grouping { digest, digest_set, fields_at, hash_of_text, key_text, nearest, set_text }
-import ./identity { find_key_fields, key_fields }
+import ./identity { Fields, find_key_fields, key_fields }
 import ./loop_culprit { is_loop_culprit, pick_loop_culprit }
 import ./loops {
   are_lowest_copies, copies_among, find_loop_copies, find_copies_among, loop_copies,
@@ -27,7 +27,6 @@ import ./remaining {
 }
 import ./repeats { plain_fold }
 import ./rules
-import ./thirds { bottom_start }
 
 pub type Frame = rules.Frame
 pub type Condition = rules.Condition
@@ -36,15 +35,21 @@ pub type Target = rules.Target
 pub type Rule = rules.Rule
 pub type Marking = marks.Marking
 
-// What `analyze` found. Its positions refer to the chain and the rules that it was given.
+// What an analysis found. Its positions refer to the chain and the rules that it was given.
 pub data Report {
-  // 64 hex digits, which follow "fallback-" in a fallback key.
+  // 64 hex digits, after a prefix that says what they're made from:
+  // - With none, it's the frames that remain, or those that an overflow keeps.
+  // - With "fallback-", it's the whole chain, since no frame remains.
+  // - With "loop-", it's the set of an overflow's core frames and its culprit.
+  // - With "fallback-loop-", it's the set of an overflow's loop frames, since no frame is kept.
   key: Text,
-  // Whether no frame remains, so that the key is made from the whole chain and there's no culprit.
+  // Whether the key is of either fallback kind. Only then is there no culprit.
   is_fallback: Bool,
-  // The frames that the key is made from, in order. It has the lowest copy of each of them.
+  // The frames that the key is made from, in order. It has the lowest copy of each of them, or for
+  // an overflow that has a loop, the lowest that's kept. A "fallback-loop-" key has `loop_frames`.
   key_frames: List<Size>,
-  // The lowest owned frame that remains, or else the lowest frame that remains.
+  // The lowest owned frame that remains, or else the lowest frame that remains. For an overflow
+  // that has a loop, it's one of the kept frames, and `analyze_overflow` says which.
   culprit: Size?,
   // The lowest boundary. The frames that remain are those below it that aren't ignored.
   boundary: Size?,
@@ -94,19 +99,11 @@ pub fn analyze(
 
   marks = apply_rules(chain, rules)
   remaining = find_remaining_positions(marks)
-  is_fallback = remaining.is_empty()
-  keyed = if is_fallback { List<Size>.filled_by(chain.size, at => Size(at)) } else { remaining }
-  hashed = digest(chain, keyed, noise_fields, if is_fallback { 0 } else { key_depth })
-
-  // A hash can't pass for a fallback key, since "l" isn't a hex digit.
-  prove hashed.hex[2] != 'l'
-  Report {
-    key: if is_fallback { "fallback-{hashed.hex}" } else { hashed.hex },
-    is_fallback,
-    key_frames: hashed.frames,
-    culprit: pick_culprit(marks, remaining),
-    boundary: find_lowest_boundary(marks),
-    marks,
+  if remaining.is_empty() {
+    whole = digest(chain, List<Size>.filled_by(chain.size, at => Size(at)), noise_fields)
+    report_fallback("fallback-{whole.hex}", whole.frames, marks)
+  } else {
+    report_ordinary(chain, marks, remaining, noise_fields, key_depth)
   }
 }
 
@@ -203,36 +200,73 @@ pub fn analyze_overflow(
   }
 
   marks = apply_rules(chain, rules)
-  boundary = find_lowest_boundary(marks)
   kept = find_kept_positions(marks)
   core = find_remaining_among(marks, copies)
-  prove frames == fields
-  prove copies == in_loop
-  prove core == in_loop.filter(at => remains(marks, at))
-  prove every at in core { remains(marks, at) and at < bottom_start(chain.size) }
-  prove every at in core { kept.has(at) }
-  prove every at in kept { remains(marks, at) }
-  prove if not core.is_empty() { kept.has(core[0]) }
-
-  report = if pick_loop_culprit(frames, marks, kept, core) is some(culprit) {
-    key_frames = find_lowest_copies(frames, find_copies_among(frames, kept, core + [culprit]))
-    key = "loop-{digest_set(frames, key_frames)}"
-    Report { key, is_fallback: false, key_frames, culprit, boundary, marks }
+  report = if not core.is_empty() {
+    report_core(frames, marks, kept, core)
   } else if not kept.is_empty() {
-    culprit = pick_culprit(marks, kept)
-    hashed = digest(chain, kept, noise_fields, key_depth)
-    Report {
-      key: hashed.hex,
-      is_fallback: false,
-      key_frames: hashed.frames,
-      culprit,
-      boundary,
-      marks,
-    }
+    report_ordinary(chain, marks, kept, noise_fields, key_depth)
   } else {
-    key = "fallback-loop-{digest_set(frames, loop_frames)}"
-    Report { key, is_fallback: true, key_frames: loop_frames, culprit: none, boundary, marks }
+    report_fallback("fallback-loop-{digest_set(frames, loop_frames)}", loop_frames, marks)
   }
 
   Overflow { loop_frames, report }
+}
+
+// Makes the key from the frames at these positions, and blames one of them.
+fn report_ordinary(
+  chain: [Frame],
+  take marks: List<Marking?>,
+  positions: [Size],
+  noise_fields: [Text],
+  key_depth: Size,
+) -> Report {
+  proved require marks.size == chain.size
+  proved require is_increasing(positions) and every at in positions { at < chain.size }
+
+  hashed = digest(chain, positions, noise_fields, key_depth)
+
+  // A hash can't pass for a fallback key, since "l" isn't a hex digit.
+  prove hashed.hex[2] != 'l'
+  Report {
+    key: hashed.hex,
+    is_fallback: false,
+    key_frames: hashed.frames,
+    culprit: pick_culprit(marks, positions),
+    boundary: find_lowest_boundary(marks),
+    marks,
+  }
+}
+
+// Makes the key from the set of the core's frames and the culprit, which may be outside the core.
+fn report_core(frames: [Fields], take marks: List<Marking?>, kept: [Size], core: [Size]) -> Report {
+  proved require marks.size == frames.size
+  proved require is_increasing(kept) and every at in kept { at < frames.size }
+  proved require is_increasing(core) and not core.is_empty() and every at in core { kept.has(at) }
+
+  culprit = pick_loop_culprit(frames, marks, kept, core)
+  key_frames = find_lowest_copies(frames, find_copies_among(frames, kept, core + [culprit]))
+  Report {
+    key: "loop-{digest_set(frames, key_frames)}",
+    is_fallback: false,
+    key_frames,
+    culprit,
+    boundary: find_lowest_boundary(marks),
+    marks,
+  }
+}
+
+fn report_fallback(
+  take key: Text,
+  take key_frames: List<Size>,
+  take marks: List<Marking?>,
+) -> Report {
+  Report {
+    key,
+    is_fallback: true,
+    key_frames,
+    culprit: none,
+    boundary: find_lowest_boundary(marks),
+    marks,
+  }
 }

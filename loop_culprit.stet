@@ -25,18 +25,15 @@ pub spec fn is_loop_culprit(
   }
 }
 
-pub fn pick_loop_culprit(frames: [Fields], marks: [Marking?], kept: [Size], core: [Size]) -> Size? {
-  proved require frames.size == marks.size and is_increasing(core)
+pub fn pick_loop_culprit(frames: [Fields], marks: [Marking?], kept: [Size], core: [Size]) -> Size {
+  proved require frames.size == marks.size and is_increasing(core) and not core.is_empty()
   proved require (every at in kept { at < marks.size }) and every at in core { at < marks.size }
-  claim (result is none) == core.is_empty()
-  claim if result is some(blamed) {
-    is_loop_culprit(blamed, frames, marks, kept, core) and (kept.has(blamed) or core.has(blamed))
-  }
+  claim is_loop_culprit(result, frames, marks, kept, core)
+  claim kept.has(result) or core.has(result)
 
-  first_in_core = try find_first(frames, core)
-  find_first(frames, core.filter(at => marks[at]?.mark == :owned))
-    else kept.last_where(at => marks[at]?.mark == :owned)
-    else first_in_core
+  owned_in_core = core.filter(at => marks[at]?.mark == :owned)
+  if not owned_in_core.is_empty() { return find_first(frames, owned_in_core) }
+  kept.last_where(at => marks[at]?.mark == :owned) else find_first(frames, core)
 }
 
 // Whether this is the first of these frames by its fields, and the lowest of those that agree with
@@ -49,15 +46,12 @@ pub spec fn is_first(first: Int, frames: [List<Field>], positions: [Int]) -> Boo
   }
 }
 
-fn find_first(frames: [Fields], positions: [Size]) -> Size? {
+fn find_first(frames: [Fields], positions: [Size]) -> Size {
   proved require is_increasing(positions) and every at in positions { at < frames.size }
-  claim if result is some(first) {
-    is_first(first, frames, positions)
-  } else {
-    positions.is_empty()
-  }
+  proved require not positions.is_empty()
+  claim is_first(result, frames, positions)
 
-  var first = try positions.first()
+  var first = positions[0]
   for done, at in positions {
     invariant positions[..max(done, 1)].has(first)
     invariant every other in positions[..done] {

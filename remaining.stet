@@ -45,12 +45,13 @@ pub fn find_lowest_boundary(marks: [Marking?]) -> Size? {
 }
 
 // Returns those of these positions whose frames remain. No other code decides that.
-pub fn find_remaining_among(marks: [Marking?], positions: [Size]) -> List<Size> {
+pub fn find_remaining_among(marks: [Marking?], take positions: List<Size>) -> List<Size> {
   proved require every at in positions { at < marks.size }
-  claim result == positions.filter(at => remains(marks, at))
+  claim result == (old positions).filter(at => remains(marks, at))
 
   first = if find_lowest_boundary(marks) is some(boundary) { boundary + 1 } else { 0 }
-  positions.filter(at => at >= first and marks[at]?.mark != :ignored)
+  positions.retain(at => at >= first and marks[at]?.mark != :ignored)
+  positions
 }
 
 pub fn find_remaining_positions(marks: [Marking?]) -> List<Size> {
