@@ -23,7 +23,7 @@ import ./loops {
 import ./marks { apply_rules, are_last_marks }
 import ./remaining {
   find_kept_positions, is_lowest_boundary, kept_positions, keyed_positions, find_lowest_boundary,
-  find_remaining_among, find_remaining_positions, remains,
+  find_core, remaining_among, find_remaining_positions, remains,
 }
 import ./repeats { plain_fold }
 import ./rules
@@ -160,7 +160,7 @@ pub fn analyze_overflow(
   spec fields = chain.map(frame => key_fields(frame, noise_fields))
   spec in_loop = loop_copies(fields)
   spec in_kept = kept_positions(found.marks)
-  spec in_core = in_loop.filter(at => remains(found.marks, at))
+  spec in_core = remaining_among(found.marks, in_loop)
   claim are_lowest_copies(result.loop_frames, fields, in_loop)
   claim if in_loop.is_empty() { found == analyze(chain, rules, noise_fields, key_depth) }
 
@@ -195,13 +195,16 @@ pub fn analyze_overflow(
   frames = chain.map(frame => find_key_fields(frame, noise_fields))
   copies = find_loop_copies(frames)
   loop_frames = find_lowest_copies(frames, copies)
+
+  // From here on, what's known of the code's lists is known of those that the claims name.
+  prove frames == fields and copies == in_loop
   if copies.is_empty() {
     return Overflow { loop_frames, report: analyze(chain, rules, noise_fields, key_depth) }
   }
 
   marks = apply_rules(chain, rules)
   kept = find_kept_positions(marks)
-  core = find_remaining_among(marks, copies)
+  core = find_core(marks, copies)
   report = if not core.is_empty() {
     report_core(frames, marks, kept, core)
   } else if not kept.is_empty() {
@@ -223,6 +226,7 @@ fn report_ordinary(
 ) -> Report {
   proved require marks.size == chain.size
   proved require is_increasing(positions) and every at in positions { at < chain.size }
+  claim not result.key.starts_with("fallback-")
 
   hashed = digest(chain, positions, noise_fields, key_depth)
 

@@ -1,6 +1,8 @@
 // Turns frames into a grouping key. Users store keys, so a change to what's hashed here would split
 // every group that they have.
 
+part proofs/grouping
+
 import codec
 import sha256 { Sha256, sha256_of }
 
@@ -97,7 +99,9 @@ pub fn digest(chain: [Frame], positions: [Size], noise_fields: [Text], depth: Si
   proof the_nearest_are_chosen(given, texts, folded, chosen, depth)
 
   chosen.reverse()
-  Digest { hex: hash_texts(chosen.map(at => texts[at][..])), frames: chosen.map(at => upward[at]) }
+  key_texts = chosen.map(at => texts[at][..])
+  proof texts_are_written(key_texts, plain_fold(wanted))
+  Digest { hex: hash_texts(key_texts), frames: chosen.map(at => upward[at]) }
 }
 
 // Chooses which copies of the first `depth` folded texts to list. The texts run from the error up.
@@ -121,12 +125,23 @@ pub fn digest_set(frames: [Fields], positions: [Size]) -> Text {
   claim result == codec.hex_of(hash_of_text(set_text(given)))
 
   var members = positions.map(at => frames[at][..])
+  prove members == given
   members.sort()
+  prove every j in 0..members.size {
+    every i in 0..j { not (members[j] < members[i]) }
+  }
+
   members.dedup()
+  prove every j in 0..members.size {
+    every i in 0..j { not (members[j] < members[i]) }
+  }
+
   proof same_members_sorted(members, as_set(given), (a, b) => a < b)
 
   texts = members.map(fields => write_fields(fields))
-  hash_texts(texts.map(text => text[..]))
+  key_texts = texts.map(text => text[..])
+  proof texts_are_written(key_texts, as_set(given))
+  hash_texts(key_texts)
 }
 
 // Hashes these texts one after another, and returns that in hex.
@@ -146,49 +161,6 @@ fn hash_texts(texts: [Str]) -> Text {
 
   proof codec.hex_digits_match_bytes(hash_of_all)
   codec.hex(hash.digest())
-}
-
-// What's chosen from the frames' texts, from the error up, is what a plain folding leaves of the
-// nearest frames.
-proof fn the_nearest_are_chosen(
-  frames: [List<Field>],
-  texts: [Text],
-  folded: [Size],
-  chosen: [Size],
-  depth: Size,
-) {
-  spec upward = frames.reversed()
-  spec wanted = if 0 < depth < texts.size { folded.first_items(depth) } else { folded }
-
-  require texts.size == frames.size, every at, text in texts { text == written(upward[at]) }
-  require (every at in folded { at < texts.size }), every at in chosen { at < texts.size }
-  require folded.map(at => texts[at]) == plain_fold(texts)
-  require chosen.map(at => texts[at]) == wanted.map(at => texts[at])
-
-  claim chosen.map(at => upward[at]).reversed() == plain_fold(nearest(frames, depth))
-
-  prove every i in 0..texts.size {
-    every j in 0..texts.size {
-      if texts[i] == texts[j] { upward[i] == upward[j] }
-    }
-  } by {
-    a_frame_reads_back(upward[i], [], upward[j], [])
-  }
-
-  renaming_changes_nothing(upward, texts, folded)
-  direction_changes_nothing(frames)
-  the_nearest_are_folded(frames, depth)
-}
-
-// Folding the nearest frames again leaves them as they are, and short chains lose none.
-proof fn the_nearest_are_folded(frames: [List<Field>], depth: Size) {
-  claim depth == 0 or plain_fold(nearest(frames, depth)) == nearest(frames, depth)
-  claim if frames.size <= depth { plain_fold(nearest(frames, depth)) == plain_fold(frames) }
-
-  folded = plain_fold(frames)
-  fold_a_stretch([], frames, [])
-  folding_shortens(frames)
-  stretch_is_folded(folded, max(folded.size - depth, 0), folded.size)
 }
 
 // A set's text doesn't depend on the order or the number of its frames.

@@ -11,8 +11,12 @@ pub spec fn remains(marks: [Marking?], at: Int) -> Bool {
     and every below in at..marks.size { marks[below]?.mark != :boundary }
 }
 
+pub spec fn remaining_among(marks: [Marking?], positions: [Int]) -> [Int] {
+  positions.filter(at => remains(marks, at))
+}
+
 pub spec fn remaining_positions(marks: [Marking?]) -> [Int] {
-  range_list(0, marks.size).filter(at => remains(marks, at))
+  remaining_among(marks, range_list(0, marks.size))
 }
 
 // The frames that a key is made from: those that remain, or else the whole chain.
@@ -27,7 +31,7 @@ pub spec fn kept_positions(marks: [Marking?]) -> [Int] {
     if remains(marks, at) { result.has(at) }
   }
 
-  range_list(0, bottom_start(marks.size)).filter(at => remains(marks, at))
+  remaining_among(marks, range_list(0, bottom_start(marks.size)))
 }
 
 // Whether this is the lowest frame that's marked as a boundary, or none if no frame is.
@@ -45,11 +49,12 @@ pub fn find_lowest_boundary(marks: [Marking?]) -> Size? {
 }
 
 // Returns those of these positions whose frames remain. No other code decides that.
-pub fn find_remaining_among(marks: [Marking?], take positions: List<Size>) -> List<Size> {
+fn find_remaining_among(marks: [Marking?], take positions: List<Size>) -> List<Size> {
   proved require every at in positions { at < marks.size }
-  claim result == (old positions).filter(at => remains(marks, at))
+  claim result == remaining_among(marks, old positions)
 
   first = if find_lowest_boundary(marks) is some(boundary) { boundary + 1 } else { 0 }
+  proof only_the_lowest_boundary_matters(marks, positions, first)
   positions.retain(at => at >= first and marks[at]?.mark != :ignored)
   positions
 }
@@ -67,9 +72,35 @@ pub fn find_kept_positions(marks: [Marking?]) -> List<Size> {
   find_remaining_above(marks, find_bottom_start(marks.size))
 }
 
+// Returns those of a loop's copies that are kept. None is in the bottom, so that's all that remain.
+pub fn find_core(marks: [Marking?], take copies: List<Size>) -> List<Size> {
+  proved require is_increasing(copies) and every at in copies { at < bottom_start(marks.size) }
+  claim result == remaining_among(marks, old copies)
+  claim is_increasing(result) and every at in result { kept_positions(marks).has(at) }
+
+  find_remaining_among(marks, copies)
+}
+
 fn find_remaining_above(marks: [Marking?], end: Size) -> List<Size> {
   proved require end <= marks.size
-  claim result == range_list(0, end).filter(at => remains(marks, at))
+  claim result == remaining_among(marks, range_list(0, end))
 
-  find_remaining_among(marks, List<Size>.filled_by(end, at => Size(at)))
+  above = List<Size>.filled_by(end, at => Size(at))
+  prove above == range_list(0, end)
+  find_remaining_among(marks, above)
+}
+
+// One comparison with the lowest boundary stands for a search below each frame.
+proof fn only_the_lowest_boundary_matters(marks: [Marking?], positions: [Size], first: Size) {
+  require every at in positions {
+    at < marks.size and remains(marks, at) == (at >= first and marks[at]?.mark != :ignored)
+  }
+
+  claim positions.filter(at => at >= first and marks[at]?.mark != :ignored)
+    == remaining_among(marks, positions)
+  decreases positions.size
+
+  if not positions.is_empty() {
+    only_the_lowest_boundary_matters(marks, positions[..positions.size - 1], first)
+  }
 }
