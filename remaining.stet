@@ -48,15 +48,13 @@ pub fn find_lowest_boundary(marks: [Marking?]) -> Size? {
   marks.find_last_where(marking => marking?.mark == :boundary)
 }
 
-// Returns those of these positions whose frames remain. No other code decides that.
-fn find_remaining_among(marks: [Marking?], take positions: List<Size>) -> List<Size> {
-  proved require every at in positions { at < marks.size }
-  claim result == remaining_among(marks, old positions)
+// Returns whether a frame remains. No other code decides that.
+fn check_remains(marks: [Marking?], boundary: Size?, at: Size) -> Bool {
+  proved require is_lowest_boundary(boundary, marks) and at < marks.size
+  claim result == remains(marks, at)
 
-  first = if find_lowest_boundary(marks) is some(boundary) { boundary + 1 } else { 0 }
-  proof only_the_lowest_boundary_matters(marks, positions, first)
-  positions.retain(at => at >= first and marks[at]?.mark != :ignored)
-  positions
+  if boundary is some(lowest) and at <= lowest { return false }
+  marks[at]?.mark != :ignored
 }
 
 pub fn find_remaining_positions(marks: [Marking?]) -> List<Size> {
@@ -73,34 +71,25 @@ pub fn find_kept_positions(marks: [Marking?]) -> List<Size> {
 }
 
 // Returns those of a loop's copies that are kept. None is in the bottom, so that's all that remain.
-pub fn find_core(marks: [Marking?], take copies: List<Size>) -> List<Size> {
+pub fn find_core(marks: [Marking?], copies: [Size]) -> List<Size> {
   proved require is_increasing(copies) and every at in copies { at < bottom_start(marks.size) }
-  claim result == remaining_among(marks, old copies)
+  claim result == remaining_among(marks, copies)
   claim is_increasing(result) and every at in result { kept_positions(marks).has(at) }
 
-  find_remaining_among(marks, copies)
+  boundary = find_lowest_boundary(marks)
+  copies.filter(at => check_remains(marks, boundary, at))
 }
 
 fn find_remaining_above(marks: [Marking?], end: Size) -> List<Size> {
   proved require end <= marks.size
   claim result == remaining_among(marks, range_list(0, end))
 
-  above = List<Size>.filled_by(end, at => Size(at))
-  prove above == range_list(0, end)
-  find_remaining_among(marks, above)
-}
-
-// One comparison with the lowest boundary stands for a search below each frame.
-proof fn only_the_lowest_boundary_matters(marks: [Marking?], positions: [Size], first: Size) {
-  require every at in positions {
-    at < marks.size and remains(marks, at) == (at >= first and marks[at]?.mark != :ignored)
+  // Starting at the boundary only saves time.
+  boundary = find_lowest_boundary(marks)
+  var remaining = List<Size>()
+  for at in (boundary else 0)..end {
+    if check_remains(marks, boundary, at) { remaining.push(at) }
   }
 
-  claim positions.filter(at => at >= first and marks[at]?.mark != :ignored)
-    == remaining_among(marks, positions)
-  decreases positions.size
-
-  if not positions.is_empty() {
-    only_the_lowest_boundary_matters(marks, positions[..positions.size - 1], first)
-  }
+  remaining
 }
