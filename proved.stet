@@ -1,5 +1,8 @@
 // The rules that compare two calls of `analyze` or of `analyze_overflow`. Each holds at any key
 // depth, including 0, which is none. The package's users can't import this file.
+//
+// The rules come first, by subject: which errors share a key, which are kept apart, cycles, and the
+// key depth. The terms that they use follow them. What's proved of one call is in blame.stet.
 
 part proofs/cycles, proofs/depth, proofs/laws, proofs/local, proofs/noise, proofs/overflow_keys
 
@@ -27,22 +30,7 @@ import ./repeats {
 import ./rules { is_match, meets }
 import ./thirds { bottom_start, middle_start }
 
-// The frames that remain, or else the whole chain, without their noise. Two of these frames are
-// equal exactly when the given ones agree (`same_fields_exactly_when_agreeing`).
-spec fn keyed(chain: [Frame], report: Report, noise_fields: [Text]) -> [List<Field>] {
-  fields_at(chain, keyed_positions(report.marks), noise_fields)
-}
-
-// Those of them that are in the key at this depth.
-spec fn in_key(
-  chain: [Frame],
-  report: Report,
-  noise_fields: [Text],
-  key_depth: Size,
-) -> [List<Field>] {
-  frames = keyed(chain, report, noise_fields)
-  if report.is_fallback { frames } else { nearest(frames, key_depth) }
-}
+// ---- Which errors share a key (rule 1 in NOTES.md) ----
 
 // Chains whose remaining frames agree get the same key, however many times a stretch repeats, and
 // whichever rules each was given. If no frame of either remains, that holds of the whole chains.
@@ -63,42 +51,6 @@ pub proof fn agreeing_chains_share_a_key(
   }
 
   folds_alike_exactly_by_repeats(frames_a, frames_b)
-}
-
-// Chains are only lumped together if the frames in their keys agree in that way, short of two
-// different texts that have the same SHA-256.
-pub proof fn other_chains_are_kept_apart(
-  a: [Frame],
-  rules_a: [Rule],
-  b: [Frame],
-  rules_b: [Rule],
-  noise_fields: [Text],
-  key_depth: Size,
-) {
-  spec first = analyze(a, rules_a, noise_fields, key_depth)
-  spec second = analyze(b, rules_b, noise_fields, key_depth)
-  spec frames_a = in_key(a, first, noise_fields, key_depth)
-  spec frames_b = in_key(b, second, noise_fields, key_depth)
-  claim if first.key == second.key and not collide(key_text(frames_a), key_text(frames_b)) {
-    first.is_fallback == second.is_fallback and differ_only_by_repeats(frames_a, frames_b)
-  }
-
-  if first.key == second.key and not collide(key_text(frames_a), key_text(frames_b)) {
-    hash_a = hash_of_text(key_text(frames_a))
-    hash_b = hash_of_text(key_text(frames_b))
-    a_key_reads_back(first.key, first.is_fallback, hash_a, second.is_fallback, hash_b)
-    frames_read_back(plain_fold(frames_a), plain_fold(frames_b))
-    folds_alike_exactly_by_repeats(frames_a, frames_b)
-  }
-}
-
-spec fn collide(a: [u8], b: [u8]) -> Bool { a != b and hash_of_text(a) == hash_of_text(b) }
-
-// Whether each rule tests no neighbor, and marks only the frame that it matches.
-spec fn are_local(rules: [Rule]) -> Bool {
-  every rule in rules {
-    rule.frame_above is none and rule.frame_below is none and rule.target == :frame
-  }
 }
 
 // Under local rules, one more copy of any stretch changes no key, and so nor does any number.
@@ -156,24 +108,6 @@ pub proof fn an_ignored_frame_changes_no_key(
   }
 }
 
-// Whether no condition of any rule names one of these fields.
-spec fn never_test(rules: [Rule], fields: [Text]) -> Bool {
-  every rule in rules {
-    avoid(rule.frame, fields)
-      and avoid(rule.frame_above else [], fields)
-      and avoid(rule.frame_below else [], fields)
-  }
-}
-
-spec fn avoid(conditions: [Condition], fields: [Text]) -> Bool {
-  every condition in conditions {
-    match condition {
-      :equals(field, _) | :like(field, _) | :unlike(field, _) | :missing(field) =>
-        not fields.has(field)
-    }
-  }
-}
-
 // Under any rules that don't test it, noise changes neither a mark nor the key.
 pub proof fn noise_changes_no_key(
   a: [Frame],
@@ -191,6 +125,62 @@ pub proof fn noise_changes_no_key(
 
   marked_alike(a, first.marks, b, second.marks, rules, noise_fields)
   keyed_alike(a, b, keyed_positions(first.marks), noise_fields)
+}
+
+// ---- Which errors are kept apart (rules 2 and 6) ----
+
+// Errors only share a key if their key frames are the same, short of two different texts that have
+// the same SHA-256. That holds even if each was given its own depth.
+pub proof fn other_key_frames_are_kept_apart(
+  a: [Frame],
+  rules_a: [Rule],
+  depth_a: Size,
+  b: [Frame],
+  rules_b: [Rule],
+  depth_b: Size,
+  noise_fields: [Text],
+) {
+  spec first = analyze(a, rules_a, noise_fields, depth_a)
+  spec second = analyze(b, rules_b, noise_fields, depth_b)
+  spec frames_a = fields_at(a, first.key_frames, noise_fields)
+  spec frames_b = fields_at(b, second.key_frames, noise_fields)
+  spec text_a = frames_a.flat_map(fields => written(fields))
+  spec text_b = frames_b.flat_map(fields => written(fields))
+  claim if first.key == second.key and not collide(text_a, text_b) { frames_a == frames_b }
+
+  if first.key == second.key and not collide(text_a, text_b) {
+    hash_a = hash_of_text(text_a)
+    hash_b = hash_of_text(text_b)
+    a_key_reads_back(first.key, first.is_fallback, hash_a, second.is_fallback, hash_b)
+    frames_read_back(frames_a, frames_b)
+  }
+}
+
+// Chains are only lumped together if the frames in their keys agree in that way, short of two
+// different texts that have the same SHA-256.
+pub proof fn other_chains_are_kept_apart(
+  a: [Frame],
+  rules_a: [Rule],
+  b: [Frame],
+  rules_b: [Rule],
+  noise_fields: [Text],
+  key_depth: Size,
+) {
+  spec first = analyze(a, rules_a, noise_fields, key_depth)
+  spec second = analyze(b, rules_b, noise_fields, key_depth)
+  spec frames_a = in_key(a, first, noise_fields, key_depth)
+  spec frames_b = in_key(b, second, noise_fields, key_depth)
+  claim if first.key == second.key and not collide(key_text(frames_a), key_text(frames_b)) {
+    first.is_fallback == second.is_fallback and differ_only_by_repeats(frames_a, frames_b)
+  }
+
+  if first.key == second.key and not collide(key_text(frames_a), key_text(frames_b)) {
+    hash_a = hash_of_text(key_text(frames_a))
+    hash_b = hash_of_text(key_text(frames_b))
+    a_key_reads_back(first.key, first.is_fallback, hash_a, second.is_fallback, hash_b)
+    frames_read_back(plain_fold(frames_a), plain_fold(frames_b))
+    folds_alike_exactly_by_repeats(frames_a, frames_b)
+  }
 }
 
 // Overflows only share a key if their key frames are the same set, short of two different texts
@@ -223,49 +213,7 @@ pub proof fn other_overflows_are_kept_apart(
   }
 }
 
-// The key frames, in the order that they're hashed for this kind of key.
-spec fn hashed(key: [u8], frames: [List<Field>]) -> [List<Field>] {
-  if key.starts_with("loop-") or key.starts_with("fallback-loop-") {
-    as_set(frames)
-  } else {
-    frames
-  }
-}
-
-// Under local rules, this is all that a key or blame depends on in a frame.
-spec data Judged { mark: Mark?, fields: List<Field> }
-
-spec fn judged(chain: [Frame], rules: [Rule], noise_fields: [Text]) -> [Judged] {
-  chain.map(frame => Judged {
-    mark: local_mark(frame, rules),
-    fields: key_fields(frame, noise_fields),
-  })
-}
-
-spec fn local_mark(frame: Frame, rules: [Rule]) -> Mark? {
-  opaque
-  rules.last_where(rule => meets(frame, rule.frame))?.mark
-}
-
-// Whether each part of a chain has all of a cycle's frames, only those lie between the entry and
-// the bottom, and the bottom has no other boundary. They may come in any order.
-spec fn overflows(frames: [Judged], entry: [Judged], cycle: [Judged]) -> Bool {
-  start = middle_start(frames.size)
-  end = bottom_start(frames.size)
-  not cycle.is_empty()
-    and entry.is_prefix_of(frames[..start])
-    and (every frame in cycle {
-      frames[..start].has(frame) and frames[start..end].has(frame) and frames[end..].has(frame)
-    })
-    and (every at in entry.size..end { cycle.has(frames[at]) })
-    and every at in end..frames.size { frames[at].mark != :boundary or cycle.has(frames[at]) }
-}
-
-spec fn blamed_fields(chain: [Frame], report: Report, noise_fields: [Text]) -> List<Field>? {
-  at = report.culprit else return none
-  frame = chain.get(at) else return none
-  key_fields(frame, noise_fields)
-}
+// ---- The key and the blame of an overflow's cycle (rule 10) ----
 
 // Under local rules, neither a cycle's depth nor where it stopped changes the key or the frame
 // blamed. If it has an owned frame, nor does what lies above it.
@@ -303,18 +251,6 @@ pub proof fn a_cycle_has_one_key_and_culprit(
   }
 }
 
-// Whether a chain goes round just this cycle's frames, for at least two whole turns. It may start
-// and stop anywhere in a turn.
-spec fn only_circles(frames: [Judged], cycle: [Judged]) -> Bool {
-  frames.size >= max(3, 2 * cycle.size)
-    and not cycle.is_empty()
-    and has_same_letters(frames[..cycle.size], cycle)
-    and (every j in 0..cycle.size {
-      every i in 0..j { frames[i].fields != frames[j].fields }
-    })
-    and every at in cycle.size..frames.size { frames[at] == frames[at - cycle.size] }
-}
-
 // Under local rules, cutting a cycle of different frames down to two turns changes neither the key
 // nor the frame blamed, if it has no boundary. The other chain may be as short, or a long one.
 pub proof fn two_turns_are_enough(
@@ -349,6 +285,8 @@ pub proof fn two_turns_are_enough(
   reported_by_its_cycle(other, [], turn, rules, noise_fields, key_depth)
 }
 
+// ---- What a key depth changes (rule 11) ----
+
 // The key at a depth is the one that the nearest frames get as a chain of their own, with no rules
 // and no depth. So errors that have the same nearest frames share it.
 pub proof fn the_nearest_frames_make_the_key(
@@ -366,40 +304,6 @@ pub proof fn the_nearest_frames_make_the_key(
   }
 
   all_remain_without_rules(alone, noise_fields)
-}
-
-// Errors only share a key if their key frames are the same, short of two different texts that have
-// the same SHA-256. That holds even if each was given its own depth.
-pub proof fn other_key_frames_are_kept_apart(
-  a: [Frame],
-  rules_a: [Rule],
-  depth_a: Size,
-  b: [Frame],
-  rules_b: [Rule],
-  depth_b: Size,
-  noise_fields: [Text],
-) {
-  spec first = analyze(a, rules_a, noise_fields, depth_a)
-  spec second = analyze(b, rules_b, noise_fields, depth_b)
-  spec frames_a = fields_at(a, first.key_frames, noise_fields)
-  spec frames_b = fields_at(b, second.key_frames, noise_fields)
-  spec text_a = frames_a.flat_map(fields => written(fields))
-  spec text_b = frames_b.flat_map(fields => written(fields))
-  claim if first.key == second.key and not collide(text_a, text_b) { frames_a == frames_b }
-
-  if first.key == second.key and not collide(text_a, text_b) {
-    hash_a = hash_of_text(text_a)
-    hash_b = hash_of_text(text_b)
-    a_key_reads_back(first.key, first.is_fallback, hash_a, second.is_fallback, hash_b)
-    frames_read_back(frames_a, frames_b)
-  }
-}
-
-spec fn differ_only_in_key(a: Report, b: Report) -> Bool {
-  a.culprit == b.culprit
-    and a.marks == b.marks
-    and a.boundary == b.boundary
-    and a.is_fallback == b.is_fallback
 }
 
 // A key depth changes only a key and its frames, so it never changes which frame is blamed. It
@@ -443,4 +347,121 @@ pub proof fn a_depth_changes_only_an_ordinary_key(
   } else {
     prove not whole.report.is_fallback
   }
+}
+
+// ---- Terms for keys and reports ----
+
+// The frames that remain, or else the whole chain, without their noise. Two of these frames are
+// equal exactly when the given ones agree (`same_fields_exactly_when_agreeing`).
+spec fn keyed(chain: [Frame], report: Report, noise_fields: [Text]) -> [List<Field>] {
+  fields_at(chain, keyed_positions(report.marks), noise_fields)
+}
+
+// Those of them that are in the key at this depth.
+spec fn in_key(
+  chain: [Frame],
+  report: Report,
+  noise_fields: [Text],
+  key_depth: Size,
+) -> [List<Field>] {
+  frames = keyed(chain, report, noise_fields)
+  if report.is_fallback { frames } else { nearest(frames, key_depth) }
+}
+
+// The key frames, in the order that they're hashed for this kind of key.
+spec fn hashed(key: [u8], frames: [List<Field>]) -> [List<Field>] {
+  if key.starts_with("loop-") or key.starts_with("fallback-loop-") {
+    as_set(frames)
+  } else {
+    frames
+  }
+}
+
+spec fn collide(a: [u8], b: [u8]) -> Bool { a != b and hash_of_text(a) == hash_of_text(b) }
+
+spec fn blamed_fields(chain: [Frame], report: Report, noise_fields: [Text]) -> List<Field>? {
+  at = report.culprit else return none
+  frame = chain.get(at) else return none
+  key_fields(frame, noise_fields)
+}
+
+spec fn differ_only_in_key(a: Report, b: Report) -> Bool {
+  a.culprit == b.culprit
+    and a.marks == b.marks
+    and a.boundary == b.boundary
+    and a.is_fallback == b.is_fallback
+}
+
+// ---- Terms for the rules that a user gives ----
+
+// Whether each rule tests no neighbor, and marks only the frame that it matches.
+spec fn are_local(rules: [Rule]) -> Bool {
+  every rule in rules {
+    rule.frame_above is none and rule.frame_below is none and rule.target == :frame
+  }
+}
+
+// Whether no condition of any rule names one of these fields.
+spec fn never_test(rules: [Rule], fields: [Text]) -> Bool {
+  every rule in rules {
+    avoid(rule.frame, fields)
+      and avoid(rule.frame_above else [], fields)
+      and avoid(rule.frame_below else [], fields)
+  }
+}
+
+spec fn avoid(conditions: [Condition], fields: [Text]) -> Bool {
+  every condition in conditions {
+    match condition {
+      :equals(field, _) | :like(field, _) | :unlike(field, _) | :missing(field) =>
+        not fields.has(field)
+    }
+  }
+}
+
+// Under local rules, this is all that a key or blame depends on in a frame.
+spec data Judged { mark: Mark?, fields: List<Field> }
+
+spec fn judged(chain: [Frame], rules: [Rule], noise_fields: [Text]) -> [Judged] {
+  chain.map(frame => Judged {
+    mark: local_mark(frame, rules),
+    fields: key_fields(frame, noise_fields),
+  })
+}
+
+spec fn local_mark(frame: Frame, rules: [Rule]) -> Mark? {
+  opaque
+  rules.last_where(rule => meets(frame, rule.frame))?.mark
+}
+
+// ---- Terms for cycles ----
+
+// Whether each part of a chain has all of a cycle's frames, only those lie between the entry and
+// the bottom, and the bottom has no other boundary. They may come in any order.
+spec fn overflows(frames: [Judged], entry: [Judged], cycle: [Judged]) -> Bool {
+  start = middle_start(frames.size)
+  end = bottom_start(frames.size)
+  not cycle.is_empty()
+    and entry.is_prefix_of(frames[..start])
+    and (every frame in cycle {
+      frames[..start].has(frame) and frames[start..end].has(frame) and frames[end..].has(frame)
+    })
+    and (every at in entry.size..end { cycle.has(frames[at]) })
+    and every at in end..frames.size { frames[at].mark != :boundary or cycle.has(frames[at]) }
+}
+
+// Whether a chain goes round just this cycle's frames, for at least two whole turns. It may start
+// and stop anywhere in a turn.
+spec fn only_circles(frames: [Judged], cycle: [Judged]) -> Bool {
+  frames.size >= max(3, 2 * cycle.size)
+    and not cycle.is_empty()
+    and has_same_letters(frames[..cycle.size], cycle)
+    and (every j in 0..cycle.size {
+      every i in 0..j { frames[i].fields != frames[j].fields }
+    })
+    and every at in cycle.size..frames.size { frames[at] == frames[at - cycle.size] }
+}
+
+spec fn has_boundary(frames: [Judged]) -> Bool {
+  any frame in frames { frame.mark == :boundary }
 }

@@ -13,10 +13,6 @@ spec fn remainder_or_all(frames: [Judged]) -> [List<Field>] {
   if remainder(frames).is_empty() { frames.map(frame => frame.fields) } else { remainder(frames) }
 }
 
-spec fn has_boundary(frames: [Judged]) -> Bool {
-  any frame in frames { frame.mark == :boundary }
-}
-
 proof fn marked_locally(chain: [Frame], marks: [Marking?], rules: [Rule], at: Size) {
   require are_local(rules), are_last_marks(marks, chain, rules), at < chain.size
   claim marks[at]?.mark == local_mark(chain[at], rules)
