@@ -4,7 +4,7 @@
 // The rules come first, by subject: which errors share a key, which are kept apart, cycles, and the
 // key depth. The terms that they use follow them. What's proved of one call is in blame.stet.
 
-part proofs/cycles, proofs/depth, proofs/laws, proofs/local, proofs/noise, proofs/overflow_keys
+part proofs/cycles, proofs/depth, proofs/kept_apart, proofs/local, proofs/noise
 
 import codec
 
@@ -156,8 +156,8 @@ pub proof fn other_key_frames_are_kept_apart(
   }
 }
 
-// Chains are only lumped together if the frames in their keys agree in that way, short of two
-// different texts that have the same SHA-256.
+// Chains are only lumped together if both or neither are fallbacks, and the frames in their keys
+// differ only by repeats, short of two different texts that have the same SHA-256.
 pub proof fn other_chains_are_kept_apart(
   a: [Frame],
   rules_a: [Rule],
@@ -174,13 +174,9 @@ pub proof fn other_chains_are_kept_apart(
     first.is_fallback == second.is_fallback and differ_only_by_repeats(frames_a, frames_b)
   }
 
-  if first.key == second.key and not collide(key_text(frames_a), key_text(frames_b)) {
-    hash_a = hash_of_text(key_text(frames_a))
-    hash_b = hash_of_text(key_text(frames_b))
-    a_key_reads_back(first.key, first.is_fallback, hash_a, second.is_fallback, hash_b)
-    frames_read_back(plain_fold(frames_a), plain_fold(frames_b))
-    folds_alike_exactly_by_repeats(frames_a, frames_b)
-  }
+  // The key frames are these frames, folded.
+  other_key_frames_are_kept_apart(a, rules_a, key_depth, b, rules_b, key_depth, noise_fields)
+  folds_alike_exactly_by_repeats(frames_a, frames_b)
 }
 
 // Overflows only share a key if their key frames are the same set, short of two different texts
