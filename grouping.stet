@@ -126,6 +126,9 @@ pub fn digest_set(frames: [Fields], positions: [Size]) -> Text {
 
   var members = positions.map(at => frames[at][..])
   prove members == given
+
+  // Sorting puts the members in order, and taking out their copies leaves them so. Only one list
+  // has those members in that order.
   members.sort()
   prove every j in 0..members.size {
     every i in 0..j { not (members[j] < members[i]) }

@@ -103,11 +103,7 @@ pub fn write_fields(fields: [(Str, Str)]) -> Text {
   claim result == written(fields)
 
   var text = ""
-  for at, (name, value) in fields {
-    invariant text == fields[..at].flat_map(field => sized(field.0) + sized(field.1))
-
-    text.add("{name.size}:{name}{value.size}:{value}")
-  }
+  for (name, value) in fields { text.add("{name.size}:{name}{value.size}:{value}") }
 
   text + ";"
 }

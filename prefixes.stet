@@ -27,8 +27,10 @@ pub fn find_longest_prefixes<Item: Equal>(items: [Item]) -> List<Size> {
     // Up to `end`, the items from here on are a copy of those at an earlier position.
     var size = if at < end { min(sizes[at - start], end - at) } else { 0 }
 
-    // They equal that copy, and the size that was found for it shows that it equals the start.
+    // They equal that copy.
     prove every i in at..at + size { items[i] == items[i - start] }
+
+    // And the size that was found for the copy shows that it equals the start.
     prove every i in at..at + size { items[i - start] == items[i - at] }
     while at + size < items.size and items[at + size] == items[size] {
       size += 1

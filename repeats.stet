@@ -81,6 +81,7 @@ pub proof fn folds_alike_exactly_by_repeats<Letter: Exact>(a: [Letter], b: [Lett
 
   if differ_only_by_repeats(a, b) { repeats_change_nothing(a, b) }
   if plain_fold(a) == plain_fold(b) {
+    // Each word leads to its folding, so they lead to each other by way of that.
     folding_only_changes_repeats(a)
     folding_only_changes_repeats(b)
     by_way_of(a, plain_fold(a), b)

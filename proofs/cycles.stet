@@ -116,7 +116,6 @@ proof fn two_turns_are_the_loop(frames: [Judged], cycle: [Judged]) {
   if copies.size < middle.size {
     prove has_same_letters(frames[..end], cycle)
   } else {
-    prove copies == middle
     prove is_in_top_and_bottom(fields, start)
 
     // The middle's first frame is in the top too, so each part is at least as long as a turn.

@@ -8,7 +8,6 @@ pub proof fn repeats_change_nothing<Letter: Exact>(a: [Letter], b: [Letter]) {
   require differ_only_by_repeats(a, b)
   claim plain_fold(a) == plain_fold(b)
 
-  unfold differ_only_by_repeats(a, b)
   prove every route: Route {
     if leads(route.steps, a, b) { plain_fold(a) == plain_fold(b) }
   } by {
@@ -28,8 +27,6 @@ proof fn steps_change_nothing<Letter: Exact>(steps: [Step], a: [Letter], b: [Let
     stretch = a[step.start..step.end]
     after = if step.is_adding { a[step.end..] } else { next[step.end..] }
     a_repeat_changes_nothing(before, stretch, after)
-    prove before + stretch + after == if step.is_adding { a } else { next }
-    prove before + stretch + stretch + after == if step.is_adding { next } else { a }
   }
 }
 
@@ -96,15 +93,9 @@ proof fn tail_ignores_known_letters<Letter: Exact>(more: [Letter], word: [Letter
 proof fn route_shows<Letter: Exact>(route: Route, a: [Letter], b: [Letter]) {
   require leads(route.steps, a, b)
   claim differ_only_by_repeats(a, b)
-
-  unfold differ_only_by_repeats(a, b)
 }
 
-pub proof fn no_repeat<Letter: Exact>(word: [Letter]) {
-  claim differ_only_by_repeats(word, word)
-
-  route_shows(Route { steps: [] }, word, word)
-}
+pub proof fn no_repeat<Letter: Exact>(word: [Letter]) { claim differ_only_by_repeats(word, word) }
 
 proof fn one_step_more<Letter: Exact>(step: Step, a: [Letter], next: [Letter], b: [Letter]) {
   require can_take(step, a), next == taken(step, a), differ_only_by_repeats(next, b)
@@ -123,7 +114,6 @@ pub proof fn one_repeat<Letter: Exact>(before: [Letter], stretch: [Letter], afte
   spec twice = before + stretch + stretch + after
   claim differ_only_by_repeats(twice, once)
 
-  no_repeat(once)
   step = Step { start: before.size, end: before.size + stretch.size, is_adding: false }
   one_step_more(step, twice, once, once)
 }
@@ -138,8 +128,8 @@ pub proof fn by_way_of<Letter: Exact>(a: [Letter], between: [Letter], b: [Letter
   if differ_only_by_repeats(between, b) {
     joined_routes(a, between, b)
   } else {
-    joined_routes(between, b, b)
-    joined_routes(a, between, b)
+    joined_routes(between, b, b)  // This turns the second route around.
+    joined_routes(a, between, b)  // Then the two join, as above.
   }
 }
 
@@ -148,14 +138,13 @@ proof fn joined_routes<Letter: Exact>(a: [Letter], between: [Letter], b: [Letter
   require differ_only_by_repeats(between, b)
   claim differ_only_by_repeats(a, b)
 
-  unfold differ_only_by_repeats(a, between)
-  unfold differ_only_by_repeats(between, a)
   prove every route: Route {
     if leads(route.steps, a, between) { differ_only_by_repeats(a, b) }
   } by {
     same_company(route.steps, a, between, b)
   }
 
+  // The first route may run the other way.
   prove every route: Route {
     if leads(route.steps, between, a) { differ_only_by_repeats(a, b) }
   } by {
@@ -172,6 +161,8 @@ proof fn same_company<Letter: Exact>(steps: [Step], from: [Letter], to: [Letter]
   if steps.first() is some(step) {
     next = taken(step, from)
     same_company(steps[1..], next, to, other)
+
+    // A route from either side of the step serves the other side, by taking or undoing the step.
     if differ_only_by_repeats(next, other) { one_step_more(step, from, next, other) }
     if differ_only_by_repeats(from, other) {
       one_step_more(Step { ..step, is_adding: not step.is_adding }, next, from, other)
@@ -188,7 +179,6 @@ pub proof fn in_context<Letter: Exact>(
   require differ_only_by_repeats(a, b)
   claim differ_only_by_repeats(before + a + after, before + b + after)
 
-  unfold differ_only_by_repeats(a, b)
   prove every route: Route {
     if leads(route.steps, a, b) {
       differ_only_by_repeats(before + a + after, before + b + after)
@@ -214,8 +204,6 @@ proof fn steps_in_context<Letter: Exact>(
     steps_in_context(steps[1..], before, next, b, after)
     moved = Step { ..step, start: before.size + step.start, end: before.size + step.end }
     one_step_more(moved, before + a + after, before + next + after, before + b + after)
-  } else {
-    no_repeat(before + a + after)
   }
 }
 
@@ -238,14 +226,16 @@ proof fn between_copies<Letter: Exact>(word: [Letter], middle: [Letter]) {
     stretch = word[at..] + shorter
     back = word[at + 1..] + shorter + word
     one_repeat(word[..at], stretch, word)
-    prove word[..at] + stretch + stretch + word == word + middle + back
-    prove word[..at] + stretch + word == word + shorter + word
+
+    // Without that repeat, only the shorter middle is left, and that can go.
     by_way_of(word + middle + back, word + shorter + word, word)
 
     // So the second copy of the word can be made to start with a repeat of `word + middle`.
     in_context(word + middle, word + middle + back, word, [])
     one_repeat([], word + middle, back)
     by_way_of(word + middle + word, word + middle + word + middle + back, word + middle + back)
+
+    // That leaves what was just shown to lead to the word.
     by_way_of(word + middle + word, word + middle + back, word)
   }
 }
@@ -261,11 +251,16 @@ pub proof fn ends_are_enough<Letter: Exact>(word: [Letter], head: [Letter], tail
   one_repeat([], word, [])
   prove word + word == head + middle + tail
 
+  // The head can grow into `head + tail + head`, which puts a tail on each side of the middle.
   between_copies(head, tail)
   in_context([], head + tail + head, head, middle + tail)
+
+  // All that lies between those two tails can then go.
   between_copies(tail, head + middle)
   in_context(head, tail + head + middle + tail, tail, [])
   by_way_of(head + middle + tail, head + tail + head + middle + tail, head + tail)
+
+  // So the doubled word leads to the head and the tail, and the word does too.
   by_way_of(word, word + word, head + tail)
 }
 
@@ -275,12 +270,20 @@ pub proof fn folding_only_changes_repeats<Letter: Exact>(word: [Letter]) {
 
   head = folded_head(word)
   tail = folded_tail(word)
+
+  // Double the word. Its folded head can stand in for one copy, and its folded tail for the other.
   one_repeat([], word, [])
   head_stands_in(word, word)
   tail_stands_in(head, word)
   by_way_of(word, word + word, head + word)
+
+  // So the word leads to its head and its tail.
   by_way_of(word, head + word, head + tail)
+
+  // Its folding has the same two ends, so it leads there too.
   ends_are_enough(plain_fold(word), head, tail)
+
+  // The word and its folding meet there.
   by_way_of(word, head + tail, plain_fold(word))
 }
 
@@ -300,8 +303,6 @@ proof fn head_stands_in<Letter: Exact>(word: [Letter], after: [Letter]) {
       folding_only_changes_repeats(rest)
       in_context([], rest, plain_fold(rest), [last] + after)
     }
-  } else {
-    no_repeat(after)
   }
 }
 
@@ -320,7 +321,5 @@ proof fn tail_stands_in<Letter: Exact>(before: [Letter], word: [Letter]) {
       folding_only_changes_repeats(rest)
       in_context(before + [first], rest, plain_fold(rest), [])
     }
-  } else {
-    no_repeat(before)
   }
 }

@@ -196,14 +196,6 @@ proof fn a_longer_stretch_stays(
 
   // Its tail needs the letter just before the closed stretch, which never comes back.
   prove other.tail_start < closed.start
-
-  same_letters_from(before, after, closed, tail, other.tail_start)
-  prove before[other.start..other.head_end] == after[other.start..other.head_end]
-}
-
-proof fn same_letters_from(before: [Int], after: [Int], closed: Stretch, tail: [Int], from: Int) {
-  require has_new_tail(before, after, closed, tail), 0 <= from <= closed.start
-  claim has_same_letters(before[from..], after[from..])
 }
 
 proof fn a_shorter_stretch_is_all_head(
