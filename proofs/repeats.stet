@@ -148,7 +148,7 @@ proof fn joined_routes<Letter: Exact>(a: [Letter], between: [Letter], b: [Letter
   prove every route: Route {
     if leads(route.steps, between, a) { differ_only_by_repeats(a, b) }
   } by {
-    same_company(route.steps, between, a, b)
+    same_company(route.steps, between, a, b)  // This holds of either end of a route.
   }
 }
 
@@ -249,6 +249,8 @@ pub proof fn ends_are_enough<Letter: Exact>(word: [Letter], head: [Letter], tail
 
   middle = word[head.size..] + word[..word.size - tail.size]
   one_repeat([], word, [])
+
+  // The doubled word starts with the head and ends with the tail, with no overlap.
   prove word + word == head + middle + tail
 
   // The head can grow into `head + tail + head`, which puts a tail on each side of the middle.
