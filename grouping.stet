@@ -99,9 +99,8 @@ pub fn digest(chain: [Frame], positions: [Size], noise_fields: [Text], depth: Si
   proof the_nearest_are_chosen(given, texts, folded, chosen, depth)
 
   chosen.reverse()
-  key_texts = chosen.map(at => texts[at][..])
-  proof texts_are_written(key_texts, plain_fold(wanted))
-  Digest { hex: hash_texts(key_texts), frames: chosen.map(at => upward[at]) }
+  proof texts_are_written(texts, chosen, plain_fold(wanted))
+  Digest { hex: hash_texts(texts, chosen), frames: chosen.map(at => upward[at]) }
 }
 
 // Chooses which copies of the first `depth` folded texts to list. The texts run from the error up.
@@ -142,24 +141,29 @@ pub fn digest_set(frames: [Fields], positions: [Size]) -> Text {
   proof same_members_sorted(members, as_set(given), (a, b) => a < b)
 
   texts = members.map(fields => write_fields(fields))
-  key_texts = texts.map(text => text[..])
-  proof texts_are_written(key_texts, as_set(given))
-  hash_texts(key_texts)
+  all = List<Size>.filled_by(texts.size, at => Size(at))
+  proof texts_are_written(texts, all, as_set(given))
+  hash_texts(texts, all)
 }
 
-// Hashes these texts one after another, and returns that in hex.
-fn hash_texts(texts: [Str]) -> Text {
-  spec hash_of_all = hash_of_text(texts.flat_map(text => text.bytes))
+spec fn joined_texts(texts: [Text], chosen: [Size]) -> [u8] {
+  chosen.flat_map(at => if texts.get(at) is some(text) { text.bytes } else { [] })
+}
+
+// Hashes the chosen texts one after another, and returns that in hex.
+fn hash_texts(texts: [Text], chosen: [Size]) -> Text {
+  proved require every at in chosen { at < texts.size }
+  spec hash_of_all = hash_of_text(joined_texts(texts, chosen))
   claim result == codec.hex_of(hash_of_all)
   claim result.size == 64 and every digit in result.bytes { digit is '0'..='9' | 'a'..='f' }
 
   var hash = Sha256.new()
-  for at, text in texts {
-    invariant hash.digest_after(texts[at..].flat_map(rest => rest.bytes)) == hash_of_all
+  for done, at in chosen {
+    invariant hash.digest_after(joined_texts(texts, chosen[done..])) == hash_of_all
 
     spec was = hash
-    hash.add(text)
-    proof hash.digest_after_add(was, text, texts[at + 1..].flat_map(rest => rest.bytes))
+    hash.add(texts[at])
+    proof hash.digest_after_add(was, texts[at], joined_texts(texts, chosen[done + 1..]))
   }
 
   proof codec.hex_digits_match_bytes(hash_of_all)

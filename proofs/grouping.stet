@@ -2,12 +2,13 @@
 
 part of grouping
 
-proof fn texts_are_written(texts: [Str], frames: [List<Field>]) {
-  require texts.size == frames.size, every at, text in texts { text == written(frames[at]) }
-  claim texts.flat_map(text => text.bytes) == frames.flat_map(fields => written(fields))
-  decreases texts.size
+proof fn texts_are_written(texts: [Text], chosen: [Size], frames: [List<Field>]) {
+  require chosen.size == frames.size
+  require every i, at in chosen { at < texts.size and texts[at] == written(frames[i]) }
+  claim joined_texts(texts, chosen) == frames.flat_map(fields => written(fields))
+  decreases chosen.size
 
-  if not texts.is_empty() { texts_are_written(texts[1..], frames[1..]) }
+  if not chosen.is_empty() { texts_are_written(texts, chosen[1..], frames[1..]) }
 }
 
 // What's chosen from the frames' texts, from the error up, is what a plain folding leaves of the
