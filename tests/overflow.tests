@@ -1,5 +1,6 @@
-// Examples of how overflows are grouped and blamed ("Stack overflows" in README.md, and rules 2 and
-// 10 in NOTES.md), as a user sees it. short_overflow.tests has the chains with under three turns.
+// Examples of how overflows are grouped and blamed ("Overflows in detail" in README.md, and rules 2
+// and 10 in NOTES.md), as a user sees it. short_overflow.tests has the chains with under three
+// turns.
 import blame { Overflow, Rule }
 
 import ../helpers {

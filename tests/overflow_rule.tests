@@ -1,5 +1,5 @@
-// Checks `analyze_overflow` on drawn chains, against a slow model of "Stack overflows" in README.md
-// and against rules 10 and 11 in NOTES.md.
+// Checks `analyze_overflow` on drawn chains, against a slow model of "Overflows in detail" in
+// README.md and against rules 10 and 11 in NOTES.md.
 import codec
 import random
 import sha256

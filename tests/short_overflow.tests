@@ -1,4 +1,4 @@
-// Examples of overflows that hold under three turns of their cycle ("Stack overflows" in
+// Examples of overflows that hold under three turns of their cycle ("Overflows in detail" in
 // README.md, and rule 10 in NOTES.md), as a user sees them.
 import blame { Overflow, Rule }
 
