@@ -17,13 +17,13 @@ import ./grouping { digest, digest_set, fields_at, hash_of_text, key_text, neare
 import ./identity { Fields, find_key_fields, key_fields }
 import ./loop_culprit { is_loop_culprit, pick_loop_culprit }
 import ./loops {
-  are_lowest_copies, copies_among, find_loop_copies, find_copies_among, loop_copies,
-  find_lowest_copies,
+  are_lowest_copies, copies_among, find_copies_among, find_loop_copies, find_lowest_copies,
+  loop_copies,
 }
 import ./marks { apply_rules, are_last_marks }
 import ./remaining {
-  find_kept_positions, is_lowest_boundary, kept_positions, keyed_positions, find_lowest_boundary,
-  find_core, remaining_among, find_remaining_positions, remains,
+  find_core, find_kept_positions, find_lowest_boundary, find_remaining_positions,
+  is_lowest_boundary, kept_positions, keyed_positions, remaining_among, remains,
 }
 import ./repeats { plain_fold }
 import ./rules

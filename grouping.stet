@@ -8,7 +8,7 @@ import sha256 { Sha256, sha256_of }
 
 import ./fold { fold, is_increasing }
 import ./identity {
-  Field, Fields, a_frame_reads_back, write_frame, key_fields, write_fields, written,
+  Field, Fields, a_frame_reads_back, key_fields, write_fields, write_frame, written,
 }
 import ./repeats {
   direction_changes_nothing, fold_a_stretch, folding_shortens, has_same_letters, plain_fold,
